@@ -1,0 +1,15 @@
+# Notes
+
+## Open questions about the spec
+- **Is a key that's repeated in one list a contradiction?** `[a, b, a]` could be read as "a before b, and b before a". Real spreadsheets repeat headings, so only a key's first place in a list counts, and the repeat isn't reported.
+- **What is a precedence?** It's taken to be any two keys of one list, and not only two that are side by side. Otherwise overruling "b before c" in `[a, b, c]` would silently lose "a before c" as well.
+- **Who wins between equally trusted lists?** The one that was passed first, however many later ones disagree with it.
+- **What if several items need the same place beside a neighbor?** In `[a, x]` and `[a, y]`, only one can follow a directly. As many as possible get a place, and the others queue behind them.
+
+## Rules that must always hold
+1. No column is lost, doubled or made up: every distinct key appears exactly once.
+2. If some order respects all my lists, I get one that does, and nothing is refused or overruled.
+3. A circle that I'm shown is real: each step is something that the named list says, and the steps lead back to where they began.
+4. A precedence is overruled only when it would close a circle with precedences already accepted from equally or more trusted lists.
+5. Nothing is overruled in silence: the report has exactly the precedences that the order breaks.
+6. An item that's in only one list stays beside a neighbor from that list, unless other such items need the places or a contradiction moved its neighbors.
