@@ -1,0 +1,22 @@
+// The terms that the algorithms share. They work on numbers, and never see the caller's items.
+
+// Stands for one distinct key. Nodes are numbered from 0.
+pub type Node = Int
+
+// One list's nodes in order, with none repeated.
+pub type Chain = List<Node>
+
+pub data Place { chain: Size, position: Size }
+
+// Says that a chain has one node somewhere before another.
+pub data Step { chain: Size, before: Node, after: Node }
+
+// Returns the places where each node appears, in the order of the chains.
+pub fn places_by_node(chains: [Chain], node_count: Size) -> List<List<Place>> {
+  var places = List.filled(node_count, List<Place>())
+  for chain, nodes in chains {
+    for position, node in nodes { places[node].push(Place { chain, position }) }
+  }
+
+  places
+}

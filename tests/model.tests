@@ -1,0 +1,85 @@
+// The spec's words as slow, plain code, and inputs to try them on. Nothing here calls the package.
+
+import random
+
+// With so few keys, generated lists often overlap, repeat a key and disagree.
+pub type Small = Int where 0 <= it < 7
+
+pub fn widened(lists: [List<Small>]) -> List<List<Int>> { lists.map(list => list.map(k => Int(k))) }
+
+pub fn distinct(keys: [Int]) -> List<Int> { Set.of(keys).keys() }
+
+pub fn has_before(list: [Int], before: Int, after: Int) -> Bool {
+  list.find(before) is some(i) and list.find(after) is some(j) and i < j
+}
+
+// Returns every pair of keys that the list puts in order.
+pub fn precedences(list: [Int]) -> List<(Int, Int)> {
+  keys = distinct(list)
+  var pairs = List<(Int, Int)>()
+  for i, before in keys {
+    for after in keys[i + 1..] { pairs.push((before, after)) }
+  }
+
+  pairs
+}
+
+pub fn respects(order: [Int], list: [Int]) -> Bool {
+  precedences(list).all(((before, after)) => has_before(order, before, after))
+}
+
+pub fn has_each_key_once(order: [Int], lists: [List<Int>]) -> Bool {
+  order.sorted() == distinct(lists.flat_map(list => list)).sorted()
+}
+
+// Says whether one or more of the pairs lead from one key to the other.
+pub fn leads_to(pairs: [(Int, Int)], start: Int, goal: Int) -> Bool {
+  var reached = Set<Int>()
+  loop {
+    count = reached.size
+    for (before, after) in pairs {
+      if before == start or reached.has(before) { reached.add(after) }
+    }
+
+    if reached.size == count { return reached.has(goal) }
+  }
+}
+
+pub fn can_all_be_respected(lists: [List<Int>]) -> Bool {
+  pairs = lists.flat_map(list => precedences(list))
+  not pairs.any(((before, after)) => leads_to(pairs, after, before))
+}
+
+// Returns every list of distinct keys below `key_count`, including the empty one.
+pub fn all_lists(key_count: Int) -> List<List<Int>> {
+  var lists: List<List<Int>> = [[]], next = 0
+  while next < lists.size {
+    for key in 0..key_count {
+      if not lists[next].has(key) { lists.push(lists[next] + [key]) }
+    }
+
+    next += 1
+  }
+
+  lists
+}
+
+// Returns random parts of one hidden order. Then `moves` times, one key is moved within a list.
+pub fn sampled_lists(seed: u64, list_count: Int, key_count: Int, moves: Int) -> List<List<Int>> {
+  var rng = random.new(seed), hidden = List.filled_by(key_count, key => key)
+  rng.shuffle(edit hidden)
+
+  var lists = List.filled(list_count, List<Int>())
+  for key in hidden {
+    for _ in 0..=rng.below(list_count) { lists[rng.below(list_count)].push_unique(key) }
+  }
+
+  for _ in 0..moves {
+    edit list = lists[rng.below(list_count)]
+    if list.is_empty() { continue }
+    key = list.remove(rng.below(list.size))
+    list.insert(rng.below(list.size + 1), key)
+  }
+
+  lists
+}
