@@ -4,8 +4,8 @@
 
 pub module
 
+import ./core/arranging
 import ./core/numbering { Numbering }
-import ./core/sorting
 
 // Says that a list has one key somewhere before another. `list` is its index in the call.
 pub data Precedence<K: Owned> { list: Size, before: K, after: K }
@@ -17,7 +17,8 @@ pub data Contradiction<K: Owned> { circle: List<Precedence<K>> }
 // Returns the first item that has each distinct key, in an order that respects every list. If there
 // is no such order, it fails with a circle of disagreements.
 //
-// If a list repeats a key, only the key's first place there counts.
+// An item that's in only one list is placed beside its neighbors there. If a list repeats a key,
+// only the key's first place there counts.
 pub fn merge<T: Copy + Owned, K: Key + Copy + Owned>(
   lists: [List<T>],
   key: pure fn(T) -> K,
@@ -25,7 +26,7 @@ pub fn merge<T: Copy + Owned, K: Key + Copy + Owned>(
   var numbering = Numbering<K>.new()
   for list in lists { numbering.add_list(list.map(key)) }
 
-  order = sorting.sort(numbering.chains, numbering.keys.size) catch circle {
+  order = arranging.arrange(numbering.chains, numbering.keys.size) catch circle {
     fail Contradiction {
       circle: circle.steps.map(step => Precedence {
         list: step.chain,

@@ -1,12 +1,8 @@
 import weave { Contradiction, Precedence }
+import ./letters { merged }
 import ./model { Small }
 
 data Column { name: Text, width: Int }
-
-// Each letter is an item.
-fn merged(lists: [Str]) -> Text {
-  weave.merge(lists.map(list => list.char_list()), letter => letter).map(c => "{c}").join("")
-}
 
 expect merged([]) == ""
 expect merged(["", ""]) == ""
@@ -38,15 +34,6 @@ test "the first item with each key is the one that's kept" {
 
   order = weave.merge(sheets, column => column.name.lower_ascii())
   expect order.map(column => column.width) == [1, 5, 3]
-}
-
-test "an item is followed by its most usual follower" {
-  expect merged(["ab", "ab", "ac", "ac", "ac"]) == "acb"
-  expect merged(["ab", "ab", "ac", "ac"]) == "abc"
-}
-
-test "an unrelated list doesn't come between neighbors" {
-  expect merged(["ab", "xy", "cb", "ab", "xy", "cb"]) == "acbxy"
 }
 
 test "a circle can need three lists, and skips the keys between its steps" {

@@ -1,0 +1,72 @@
+// Orders the nodes so that one that's in a single chain stays beside its neighbors there.
+//
+// The nodes that chains share are *anchors*, and are sorted first. The rest form *runs* between one
+// anchor and the next. A run could go anywhere between those two, but it only touches a neighbor in
+// one of two *seats*: directly after the first anchor, or directly before the second.
+
+import ./chains { Chain, Node }
+import ./seating { Seat }
+import ./sorting { Circle }
+
+// It has at least one seat, and prefers the first.
+type Run { nodes: [Node], seats: List<Seat> }
+
+fn seat_before(anchor: Node) -> Seat { 2 * anchor }
+fn seat_after(anchor: Node) -> Seat { 2 * anchor + 1 }
+
+// Returns every node, in an order that respects every chain.
+pub fn arrange(chains: [Chain], node_count: Size) -> List<Node> fails Circle {
+  is_anchor = find_anchors(chains, node_count)
+  anchors = sorting.sort(chains.map(chain => chain.filter(node => is_anchor[node])), node_count)
+
+  var runs = List<Run>()
+  for chain in chains { runs.append(runs_of(chain, is_anchor)) }
+
+  // A lone node has no neighbor unless it gets a seat, but those in a longer run have each other.
+  runs.sort_by(run => run.nodes.size > 1)
+  queues = seating.assign(runs.map(run => run.seats), 2 * node_count)
+
+  var order = List<Node>()
+  for anchor in anchors {
+    for run in reverse queues[seat_before(anchor)] { order.extend(runs[run].nodes) }
+    order.push(anchor)
+    for run in queues[seat_after(anchor)] { order.extend(runs[run].nodes) }
+  }
+
+  order
+}
+
+// A chain that shares nothing is anchored by its first node.
+fn find_anchors(chains: [Chain], node_count: Size) -> List<Bool> {
+  var chain_counts = List.filled(node_count, 0)
+  for chain in chains {
+    for node in chain { chain_counts[node] += 1 }
+  }
+
+  var is_anchor = chain_counts.map(count => count > 1)
+  for chain in chains {
+    first = chain.first() else continue
+    if not chain.any(node => is_anchor[node]) { is_anchor[first] = true }
+  }
+
+  is_anchor
+}
+
+fn runs_of(chain: [Node], is_anchor: [Bool]) -> List<Run> {
+  from chain
+
+  var runs = List<Run>(), start = 0
+  for end in 0..=chain.size {
+    if end < chain.size and not is_anchor[chain[end]] { continue }
+    if start < end {
+      var seats = List<Seat>()
+      if start > 0 { seats.push(seat_after(chain[start - 1])) }
+      if end < chain.size { seats.push(seat_before(chain[end])) }
+      runs.push(Run { nodes: chain[start..end], seats })
+    }
+
+    start = end + 1
+  }
+
+  runs
+}
