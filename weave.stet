@@ -4,6 +4,7 @@
 
 pub module
 
+import ./core/amending
 import ./core/arranging
 import ./core/numbering { Numbering }
 
@@ -40,4 +41,35 @@ pub fn merge<T: Copy + Owned, K: Key + Copy + Owned>(
     origin = numbering.origins[node]
     lists[origin.chain][origin.position]
   })
+}
+
+// A list, and how far to believe it. A higher number is more trusted.
+pub data Source<T: Owned> { items: List<T>, trust: Int = 0 }
+
+// The outcome of `merge_by_trust`.
+pub type Ruling<T: Owned> { pub readonly order: List<T> }
+
+// Like `merge`, but where lists contradict one another, the more trusted one wins. Of equally
+// trusted lists, the earlier one does. Each key's item comes from the winner among those with it.
+pub fn merge_by_trust<T: Copy + Owned, K: Key + Copy + Owned>(
+  sources: [Source<T>],
+  key: pure fn(T) -> K,
+) -> Ruling<T> {
+  var ranking = List.filled_by(sources.size, list => list)
+  ranking.sort_with((a, b) => sources[a].trust > sources[b].trust)
+
+  var numbering = Numbering<K>.new()
+  for list in ranking { numbering.add_list(sources[list].items.map(key)) }
+
+  amended = amending.amend(numbering.chains, numbering.keys.size)
+  order = arranging.arrange(amended, numbering.keys.size) catch _ {
+    panic("amended chains agree with one another")
+  }
+
+  Ruling {
+    order: order.map(node => {
+      origin = numbering.origins[node]
+      sources[ranking[origin.chain]].items[origin.position]
+    }),
+  }
 }

@@ -1,9 +1,17 @@
 // Lets an example write each list as a word, with a letter for each item.
 
-import weave
+import weave { Ruling, Source }
 
 pub fn word(letters: [Char]) -> Text { letters.map(letter => "{letter}").join("") }
 
 pub fn merged(lists: [Str]) -> Text {
   word(weave.merge(lists.map(list => list.char_list()), letter => letter))
 }
+
+// The most trusted list comes first.
+pub fn ruling(lists: [Str]) -> Ruling<Char> {
+  sources = List.filled_by(lists.size, i => Source { items: lists[i].char_list(), trust: -i })
+  weave.merge_by_trust(sources, letter => letter)
+}
+
+pub fn settled(lists: [Str]) -> Text { word(ruling(lists).order) }

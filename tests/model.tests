@@ -24,9 +24,15 @@ pub fn precedences(list: [Int]) -> List<(Int, Int)> {
   pairs
 }
 
-pub fn respects(order: [Int], list: [Int]) -> Bool {
-  precedences(list).all(((before, after)) => has_before(order, before, after))
+pub fn kept(order: [Int], list: [Int]) -> List<(Int, Int)> {
+  precedences(list).filter(((before, after)) => has_before(order, before, after))
 }
+
+pub fn broken(order: [Int], list: [Int]) -> List<(Int, Int)> {
+  precedences(list).filter(((before, after)) => not has_before(order, before, after))
+}
+
+pub fn respects(order: [Int], list: [Int]) -> Bool { broken(order, list).is_empty() }
 
 pub fn has_each_key_once(order: [Int], lists: [List<Int>]) -> Bool {
   order.sorted() == distinct(lists.flat_map(list => list)).sorted()

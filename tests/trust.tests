@@ -1,0 +1,88 @@
+import weave { Source }
+import ./letters { settled }
+import ./model { Small }
+
+expect settled([]) == ""
+expect settled(["ab", "ba", "ba"]) == "ab"
+expect settled(["ab", "bc", "ca"]) == "abc"
+
+test "trust decides, and then the order of the lists" {
+  forward = Source<Int> { items: [1, 2], trust: Int.min_value() }
+  backward = Source<Int> { items: [2, 1], trust: Int.max_value() }
+  expect weave.merge_by_trust([forward, backward], key => key).order == [2, 1]
+  expect weave.merge_by_trust(
+    [Source { ..forward, trust: backward.trust }, backward],
+    key => key,
+  ).order == [1, 2]
+}
+
+test "a key's item comes from the most trusted list that has it" {
+  export = Source<Text> { items: ["id", "city"] }
+  master = Source<Text> { items: ["ID", "Name"], trust: 1 }
+  expect weave.merge_by_trust([export, master], name => name.lower_ascii()).order
+    == ["ID", "Name", "city"]
+}
+
+test "overruling one pair keeps the precedences that reach across it" {
+  expect settled(["cb", "abcd", "da"]) == "acbd"
+}
+
+test "an item stays between its neighbors when another key has to move" {
+  expect settled(["abcz", "zaxbc"]) == "axbcz"
+  expect settled(["zabc", "axbcz"]) == "zaxbc"
+}
+
+test "when an item's neighbors are parted, it stays with the one that moved less" {
+  expect settled(["abcz", "zxabc"]) == "xabcz"
+  expect settled(["zabc", "abcxz"]) == "zabcx"
+}
+
+// Checks the spec's rule, and that a tie goes to the earlier list. The accepted precedences are the
+// ones that the order respects.
+fn expect_fair_ruling(lists: [List<Int>], trusts: [Int]) {
+  sources = List.filled_by(lists.size, i => Source { items: lists[i], trust: trusts[i] })
+  order = weave.merge_by_trust(sources, key => key).order
+  expect model.has_each_key_once(order, lists)
+
+  for i, list in lists {
+    var accepted = List<(Int, Int)>()
+    for j, rival in lists {
+      if trusts[j] > trusts[i] or (trusts[j] == trusts[i] and j <= i) {
+        accepted.append(model.kept(order, rival))
+      }
+    }
+
+    for (before, after) in model.broken(order, list) {
+      expect model.leads_to(accepted, after, before)
+    }
+  }
+}
+
+test "every three lists of four keys are settled fairly" {
+  lists = model.all_lists(4)
+
+  // Renaming the keys turns any first list into one of these.
+  for size in 0..=4 {
+    first = List.filled_by(size, key => key)
+    for second in lists {
+      for third in lists { expect_fair_ruling([first, second, third], [3, 2, 1]) }
+    }
+  }
+}
+
+test "any lists are settled fairly" (sources: List<(List<Small>, Small)>) {
+  expect_fair_ruling(
+    model.widened(sources.map(source => source.0)),
+    sources.map(source => source.1 / 2),
+  )
+}
+
+test "lists that mostly agree are settled fairly" (seed: u64, moves: Small, trusts: [Small; 6]) {
+  expect_fair_ruling(model.sampled_lists(seed, 6, 24, 3 * moves), trusts.map(trust => Int(trust)))
+}
+
+test "equally trusted lists that agree get the order that merge gives" (seed: u64) {
+  lists = model.sampled_lists(seed, 6, 24, 0)
+  sources = lists.map(items => Source { items })
+  expect weave.merge_by_trust(sources, key => key).order == weave.merge(lists, key => key)
+}
