@@ -27,7 +27,7 @@ pub fn merge<T: Copy + Owned, K: Key + Copy + Owned>(
   var numbering = Numbering<K>.new()
   for list in lists { numbering.add_list(list.map(key)) }
 
-  order = arranging.arrange(numbering.chains, numbering.keys.size) catch circle {
+  order = arranging.arrange(numbering.chains, numbering.chains, numbering.keys.size) catch circle {
     fail Contradiction {
       circle: circle.steps.map(step => Precedence {
         list: step.chain,
@@ -62,7 +62,7 @@ pub fn merge_by_trust<T: Copy + Owned, K: Key + Copy + Owned>(
   for list in ranking { numbering.add_list(sources[list].items.map(key)) }
 
   amended = amending.amend(numbering.chains, numbering.keys.size)
-  order = arranging.arrange(amended, numbering.keys.size) catch _ {
+  order = arranging.arrange(amended, numbering.chains, numbering.keys.size) catch _ {
     panic("amended chains agree with one another")
   }
 

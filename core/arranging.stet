@@ -14,13 +14,14 @@ type Run { nodes: [Node], seats: List<Seat> }
 fn seat_before(anchor: Node) -> Seat { 2 * anchor }
 fn seat_after(anchor: Node) -> Seat { 2 * anchor + 1 }
 
-// Returns every node, in an order that respects every chain.
-pub fn arrange(chains: [Chain], node_count: Size) -> List<Node> fails Circle {
+// Returns every node, in an order that respects every chain. `originals` are the same chains as the
+// caller gave them, before any were amended, and say which nodes are really neighbors.
+pub fn arrange(chains: [Chain], originals: [Chain], node_count: Size) -> List<Node> fails Circle {
   is_anchor = find_anchors(chains, node_count)
   anchors = sorting.sort(chains.map(chain => chain.filter(node => is_anchor[node])), node_count)
 
   var runs = List<Run>()
-  for chain in chains { runs.append(runs_of(chain, is_anchor)) }
+  for i, chain in chains { runs.append(runs_of(chain, originals[i], is_anchor)) }
 
   // A lone node has no neighbor unless it gets a seat, but those in a longer run have each other.
   runs.sort_by(run => run.nodes.size > 1)
@@ -52,21 +53,41 @@ fn find_anchors(chains: [Chain], node_count: Size) -> List<Bool> {
   is_anchor
 }
 
-fn runs_of(chain: [Node], is_anchor: [Bool]) -> List<Run> {
+fn runs_of(chain: [Node], original: [Node], is_anchor: [Bool]) -> List<Run> {
   from chain
+
+  var neighbors = Set<(Node, Node)>()
+  for i in 1..original.size {
+    (left, right) = (original[i - 1], original[i])
+    if is_anchor[left] != is_anchor[right] { neighbors.add((left, right)) }
+  }
 
   var runs = List<Run>(), start = 0
   for end in 0..=chain.size {
     if end < chain.size and not is_anchor[chain[end]] { continue }
     if start < end {
-      var seats = List<Seat>()
-      if start > 0 { seats.push(seat_after(chain[start - 1])) }
-      if end < chain.size { seats.push(seat_before(chain[end])) }
-      runs.push(Run { nodes: chain[start..end], seats })
+      runs.push(Run { nodes: chain[start..end], seats: seats_for(chain, start, end, neighbors) })
     }
 
     start = end + 1
   }
 
   runs
+}
+
+// Returns the seats where chain[start..end] touches a real neighbor. If it has been parted from
+// both of those, it makes do with the anchors that are now around it.
+fn seats_for(chain: [Node], start: Int, end: Int, neighbors: Set<(Node, Node)>) -> List<Seat> {
+  var seats = List<Seat>(), natural = List<Seat>()
+  if chain.get(start - 1) is some(anchor) {
+    seats.push(seat_after(anchor))
+    if neighbors.has((anchor, chain[start])) { natural.push(seat_after(anchor)) }
+  }
+
+  if chain.get(end) is some(anchor) {
+    seats.push(seat_before(anchor))
+    if neighbors.has((chain[end - 1], anchor)) { natural.push(seat_before(anchor)) }
+  }
+
+  if natural.is_empty() { seats } else { natural }
 }

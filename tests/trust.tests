@@ -37,6 +37,14 @@ test "when an item's neighbors are parted, it stays with the one that moved less
   expect settled(["zabc", "abcxz"]) == "zabcx"
 }
 
+test "an item stays with its real neighbor, and not one that the ruling put beside it" {
+  expect settled(["abcdz", "abcdz", "azxcd"]) == "abxcdz"
+}
+
+test "an item that fits beside neither neighbor keeps as much of its list as it can" {
+  expect settled(["badc", "abxcd"]) == "baxdc"
+}
+
 // Checks the spec's rule, and that a tie goes to the earlier list. The accepted precedences are the
 // ones that the order respects.
 fn expect_fair_ruling(lists: [List<Int>], trusts: [Int]) {
