@@ -6,7 +6,9 @@ pub module
 
 import ./core/amending
 import ./core/arranging
+import ./core/chains { Step, ranks_in }
 import ./core/numbering { Numbering }
+import ./core/overruling { BrokenSteps }
 
 // Says that a list has one key somewhere before another. `list` is its index in the call.
 pub data Precedence<K: Owned> { list: Size, before: K, after: K }
@@ -47,15 +49,22 @@ pub fn merge<T: Copy + Owned, K: Key + Copy + Owned>(
 pub data Source<T: Owned> { items: List<T>, trust: Int = 0 }
 
 // The outcome of `merge_by_trust`.
-pub type Ruling<T: Owned> { pub readonly order: List<T> }
+pub type Ruling<T: Owned, K: Key + Copy + Owned> {
+  pub readonly order: List<T>,
+  // The caller's index of each list, with the most trusted first. The chains are in this order.
+  ranking: List<Size>,
+  numbering: Numbering<K>,
+  // Each node's position in `order`.
+  ranks: List<Int>,
+}
 
 // Like `merge`, but where lists contradict one another, the more trusted one wins. Of equally
 // trusted lists, the earlier one does. Each key's item comes from the winner among those with it.
 pub fn merge_by_trust<T: Copy + Owned, K: Key + Copy + Owned>(
   sources: [Source<T>],
   key: pure fn(T) -> K,
-) -> Ruling<T> {
-  var ranking = List.filled_by(sources.size, list => list)
+) -> Ruling<T, K> {
+  var ranking: List<Size> = List.filled_by(sources.size, list => list)
   ranking.sort_with((a, b) => sources[a].trust > sources[b].trust)
 
   var numbering = Numbering<K>.new()
@@ -71,5 +80,29 @@ pub fn merge_by_trust<T: Copy + Owned, K: Key + Copy + Owned>(
       origin = numbering.origins[node]
       sources[ranking[origin.chain]].items[origin.position]
     }),
+    ranking,
+    numbering,
+    ranks: ranks_in(order),
   }
+}
+
+// Yields every precedence that `order` breaks, starting with those of the most trusted list.
+// They're found on demand, since a list of n keys that's backward has n * (n - 1) / 2 of them.
+pub fn Ruling.overruled(self) -> Overruled<T, K> {
+  Overruled { ruling: self, steps: BrokenSteps(@numbering.chains, @ranks) }
+}
+
+// Use it in a `for`, or call `list()`, `count()` or `first()`.
+pub type Overruled<T: Owned, K: Key + Copy + Owned> {
+  ruling: read Ruling<T, K>,
+  steps: BrokenSteps,
+}
+
+pub Overruled<T, K> is Iterator {
+  fn next(edit self) -> Precedence<K>? { @ruling.precedence(try @steps.next()) }
+}
+
+fn Ruling.precedence(self, step: Step) -> Precedence<K> {
+  keys = @numbering.keys
+  Precedence { list: @ranking[step.chain], before: keys[step.before], after: keys[step.after] }
 }

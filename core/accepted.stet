@@ -3,7 +3,7 @@
 // It keeps one order that respects them all. A chain that agrees with that order is accepted
 // without a search, and for any other, only the window of the order that it spans is looked at.
 
-import ./chains { Node }
+import ./chains { Node, ranks_in }
 
 pub type Accepted {
   successors: List<List<Node>>,
@@ -16,15 +16,12 @@ pub type Accepted {
 
 // `order` has every node once. The closer it is to the final order, the less work there is.
 pub fn Accepted.new(take order: List<Node>) -> Accepted {
-  var ranks = List.filled(order.size, 0)
-  for rank, node in order { ranks[node] = rank }
-
   Accepted {
     successors: List.filled(order.size, List<Node>()),
     edges: Set(),
     has_edges: List.filled(order.size, false),
+    ranks: ranks_in(order),
     order,
-    ranks,
   }
 }
 

@@ -7,7 +7,7 @@
 
 import graph
 import ./accepted { Accepted }
-import ./chains { Chain, Node }
+import ./chains { Chain, Node, ranks_in }
 
 // The most trusted chain comes first. Some order respects all the chains that this returns.
 pub fn amend(chains: [Chain], node_count: Size) -> List<Chain> {
@@ -79,9 +79,7 @@ fn amend_part(chain: [Node], accepted: Accepted) -> List<Node> {
 type Shuffle { sources: List<Int>, targets: List<Int> }
 
 fn Shuffle.new(take sources: List<Int>) -> Shuffle {
-  var targets = List.filled(sources.size, 0)
-  for target, source in sources { targets[source] = target }
-  Shuffle { sources, targets }
+  Shuffle { targets: ranks_in(sources), sources }
 }
 
 // Returns the new place for a run that used to have `split` items before it. It's beside one of its

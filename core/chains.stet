@@ -20,3 +20,10 @@ pub fn places_by_node(chains: [Chain], node_count: Size) -> List<List<Place>> {
 
   places
 }
+
+// Returns each number's position in a list that has all of 0..order.size.
+pub fn ranks_in(order: [Int]) -> List<Int> {
+  var ranks = List.filled(order.size, 0)
+  for rank, number in order { ranks[number] = rank }
+  ranks
+}

@@ -1,6 +1,6 @@
 // Lets an example write each list as a word, with a letter for each item.
 
-import weave { Ruling, Source }
+import weave { Precedence, Ruling, Source }
 
 pub fn word(letters: [Char]) -> Text { letters.map(letter => "{letter}").join("") }
 
@@ -9,9 +9,16 @@ pub fn merged(lists: [Str]) -> Text {
 }
 
 // The most trusted list comes first.
-pub fn ruling(lists: [Str]) -> Ruling<Char> {
+pub fn ruling(lists: [Str]) -> Ruling<Char, Char> {
   sources = List.filled_by(lists.size, i => Source { items: lists[i].char_list(), trust: -i })
   weave.merge_by_trust(sources, letter => letter)
 }
 
 pub fn settled(lists: [Str]) -> Text { word(ruling(lists).order) }
+
+// Writes "list 1 has a before b" as "1ab".
+pub fn spelled(precedences: [Precedence<Char>]) -> Text {
+  precedences.map(each => "{each.list}{each.before}{each.after}").join(" ")
+}
+
+pub fn overruled(lists: [Str]) -> Text { spelled(ruling(lists).overruled().list()) }

@@ -1,5 +1,5 @@
-import weave { Source }
-import ./letters { settled }
+import weave { Precedence, Source }
+import ./letters { overruled, settled }
 import ./model { Small }
 
 expect settled([]) == ""
@@ -45,12 +45,41 @@ test "an item that fits beside neither neighbor keeps as much of its list as it 
   expect settled(["badc", "abxcd"]) == "baxdc"
 }
 
+test "the report has every broken pair, and not only those that were side by side" {
+  expect overruled(["abc", "", "ac"]) == ""
+  expect overruled(["cb", "abcd", "da"]) == "1bc 2da"
+  expect overruled(["abc", "cba"]) == "1cb 1ca 1ba"
+}
+
+test "the report names lists by the caller's numbers, and starts with the most trusted" {
+  sources =
+    [0, 2, 1].map(trust => Source<Int> { items: if trust == 2 { [1, 2] } else { [2, 1] }, trust })
+  expect weave.merge_by_trust(sources, key => key).overruled().map(lost => lost.list) == [2, 0]
+}
+
+test "a report too large to hold can still be begun" {
+  forward = List.filled_by(50_000, key => key)
+  ruling = weave.merge_by_trust(
+    [Source { items: forward }, Source { items: forward.reversed() }],
+    key => key,
+  )
+  expect ruling.order == forward
+  expect ruling.overruled().first() == Precedence { list: 1, before: 49_999, after: 49_998 }
+}
+
 // Checks the spec's rule, and that a tie goes to the earlier list. The accepted precedences are the
 // ones that the order respects.
 fn expect_fair_ruling(lists: [List<Int>], trusts: [Int]) {
   sources = List.filled_by(lists.size, i => Source { items: lists[i], trust: trusts[i] })
-  order = weave.merge_by_trust(sources, key => key).order
+  ruling = weave.merge_by_trust(sources, key => key)
+  order = ruling.order
   expect model.has_each_key_once(order, lists)
+
+  reported = ruling.overruled().list()
+  for i, list in lists {
+    own = reported.filter(lost => lost.list == i).map(lost => (lost.before, lost.after))
+    expect own.sorted() == model.broken(order, list).sorted()
+  }
 
   for i, list in lists {
     var accepted = List<(Int, Int)>()
