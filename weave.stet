@@ -6,19 +6,41 @@ pub module
 
 import ./core/amending
 import ./core/arranging
-import ./core/chains { Step, ranks_in }
+import ./core/chains { Chain, Step, ranks_in }
+import ./core/explaining
 import ./core/numbering { Numbering }
 import ./core/overruling { BrokenSteps }
 
 // Says that a list has one key somewhere before another. `list` is its index in the call.
 pub data Precedence<K: Owned> { list: Size, before: K, after: K }
 
+pub Precedence<K: Shown> is Shown {
+  fn text(self) -> Text { "list {@list} has {@before} before {@after}" }
+}
+
 // Precedences that can't all hold. Each one's `after` is the next one's `before`, and the last
-// leads back to the first. No list has more than one step in the circle.
+// leads back to the first.
 pub data Contradiction<K: Owned> { circle: List<Precedence<K>> }
 
+// Reads as "list 0 has a before b, but list 2 has b before c, and list 3 has c before a".
+pub Contradiction<K: Shown> is Shown {
+  fn text(self) -> Text {
+    var text = ""
+    for i, step in @circle {
+      if i > 0 {
+        text.add(if i == 1 { ", but " } else { ", and " })
+      }
+
+      text.add("{step}")
+    }
+
+    text
+  }
+}
+
 // Returns the first item that has each distinct key, in an order that respects every list. If there
-// is no such order, it fails with a circle of disagreements.
+// is no such order, it fails with a circle of disagreements, which has at most one step from each
+// list.
 //
 // An item that's in only one list is placed beside its neighbors there. If a list repeats a key,
 // only the key's first place there counts.
@@ -54,6 +76,7 @@ pub type Ruling<T: Owned, K: Key + Copy + Owned> {
   // The caller's index of each list, with the most trusted first. The chains are in this order.
   ranking: List<Size>,
   numbering: Numbering<K>,
+  amended: List<Chain>,
   // Each node's position in `order`.
   ranks: List<Int>,
 }
@@ -82,6 +105,7 @@ pub fn merge_by_trust<T: Copy + Owned, K: Key + Copy + Owned>(
     }),
     ranking,
     numbering,
+    amended,
     ranks: ranks_in(order),
   }
 }
@@ -100,6 +124,24 @@ pub type Overruled<T: Owned, K: Key + Copy + Owned> {
 
 pub Overruled<T, K> is Iterator {
   fn next(edit self) -> Precedence<K>? { @ruling.precedence(try @steps.next()) }
+}
+
+// Returns the circle that an overruled precedence would have closed, or none if it isn't one that
+// was overruled. The circle starts with that precedence. Its other steps were all accepted, from
+// lists that are at least as trusted. Each call may read all of those lists.
+pub fn Ruling.explain(self, overruled: Precedence<K>) -> Contradiction<K>? {
+  chain = try @ranking.find(overruled.list)
+  before = try @numbering.node_of(overruled.before)
+  after = try @numbering.node_of(overruled.after)
+  originals = @numbering.chains
+  if @ranks[before] < @ranks[after] or not explaining.has_before(originals[chain], before, after) {
+    return none
+  }
+
+  first = Step { chain, before, after }
+  var steps: List<Step> = [first]
+  steps.append(explaining.way_back(first, originals, @amended, @ranks.size))
+  Contradiction { circle: steps.map(step => @precedence(step)) }
 }
 
 fn Ruling.precedence(self, step: Step) -> Precedence<K> {

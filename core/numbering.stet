@@ -17,6 +17,8 @@ pub fn Numbering.new() -> Numbering<K> {
   Numbering { chains: [], keys: [], origins: [], nodes: Map(), latest_chains: [] }
 }
 
+pub fn Numbering.node_of(self, key: K) -> Node? { try @nodes.get(key) }
+
 // Adds a chain for the list, which has each key only at its first place.
 pub fn Numbering.add_list(edit self, keys: [K]) {
   chain = @chains.size

@@ -93,6 +93,17 @@ fn expect_fair_ruling(lists: [List<Int>], trusts: [Int]) {
       expect model.leads_to(accepted, after, before)
     }
   }
+
+  for lost in reported {
+    circle = (ruling.explain(lost) else panic("every overruled precedence has a reason")).circle
+    expect circle[0] == lost and circle.last()?.after == lost.before
+    for i in 1..circle.size {
+      step = circle[i]
+      expect step.before == circle[i - 1].after and trusts[step.list] >= trusts[lost.list]
+      expect model.has_before(lists[step.list], step.before, step.after)
+      expect model.has_before(order, step.before, step.after)
+    }
+  }
 }
 
 test "every three lists of four keys are settled fairly" {
