@@ -7,9 +7,11 @@ pub module
 import ./core/amending
 import ./core/arranging
 import ./core/chains { Chain, Step, ranks_in }
+import ./core/checks
 import ./core/explaining
 import ./core/numbering { Numbering }
 import ./core/overruling { BrokenSteps }
+import ./core/rules
 
 // Says that a list has one key somewhere before another. `list` is its index in the call.
 pub data Precedence<K: Owned> { list: Size, before: K, after: K }
@@ -48,8 +50,16 @@ pub fn merge<T: Copy + Owned, K: Key + Copy + Owned>(
   lists: [List<T>],
   key: pure fn(T) -> K,
 ) -> List<T> fails Contradiction<K> {
+  spec given = lists.map(list => list.map(key))
+
+  claim if succeeds { rules.has_each_key_once(result.map(key), given) }
+  claim if succeeds {
+    every list in given { rules.respects(result.map(key), list) }
+  }
+
+  key_lists = lists.map(list => list.map(key))
   var numbering = Numbering<K>.new()
-  for list in lists { numbering.add_list(list.map(key)) }
+  for keys in key_lists { numbering.add_list(keys) }
 
   order = arranging.arrange(numbering.chains, numbering.chains, numbering.keys.size) catch circle {
     fail Contradiction {
@@ -61,10 +71,15 @@ pub fn merge<T: Copy + Owned, K: Key + Copy + Owned>(
     }
   }
 
-  order.map(node => {
+  items = order.map(node => {
     origin = numbering.origins[node]
     lists[origin.chain][origin.position]
   })
+
+  keys = items.map(key)
+  if not checks.has_each_key_once(keys, key_lists) { panic("the order has each key once") }
+  if not checks.respects_all(keys, key_lists) { panic("the order respects every list") }
+  items
 }
 
 // A list, and how far to believe it. A higher number is more trusted.
@@ -87,27 +102,30 @@ pub fn merge_by_trust<T: Copy + Owned, K: Key + Copy + Owned>(
   sources: [Source<T>],
   key: pure fn(T) -> K,
 ) -> Ruling<T, K> {
+  claim rules.has_each_key_once(result.order.map(key), sources.map(source => source.items.map(key)))
+
+  key_lists = sources.map(source => source.items.map(key))
   var ranking: List<Size> = List.filled_by(sources.size, list => list)
   ranking.sort_with((a, b) => sources[a].trust > sources[b].trust)
 
   var numbering = Numbering<K>.new()
-  for list in ranking { numbering.add_list(sources[list].items.map(key)) }
+  for list in ranking { numbering.add_list(key_lists[list]) }
 
   amended = amending.amend(numbering.chains, numbering.keys.size)
   order = arranging.arrange(amended, numbering.chains, numbering.keys.size) catch _ {
     panic("amended chains agree with one another")
   }
 
-  Ruling {
-    order: order.map(node => {
-      origin = numbering.origins[node]
-      sources[ranking[origin.chain]].items[origin.position]
-    }),
-    ranking,
-    numbering,
-    amended,
-    ranks: ranks_in(order),
+  items = order.map(node => {
+    origin = numbering.origins[node]
+    sources[ranking[origin.chain]].items[origin.position]
+  })
+
+  if not checks.has_each_key_once(items.map(key), key_lists) {
+    panic("the order has each key once")
   }
+
+  Ruling { order: items, ranking, numbering, amended, ranks: ranks_in(order) }
 }
 
 // Yields every precedence that `order` breaks, starting with those of the most trusted list.

@@ -1,0 +1,86 @@
+// Checks an answer before the caller gets it, in linear time. These work on the caller's keys, and
+// share no code with the algorithms that found the answer.
+
+import ./rules
+
+pub fn has_each_key_once<K: Key + Copy + Owned>(order: [K], lists: [List<K>]) -> Bool {
+  claim if result { rules.has_each_key_once(order, lists) }
+
+  var given = Set<K>()
+  for at, list in lists {
+    invariant every earlier in lists[..at] {
+      every key in earlier { given.has(key) }
+    }
+
+    invariant every key in given {
+      any earlier in lists[..at] { earlier.has(key) }
+    }
+
+    given.extend(list)
+  }
+
+  var placed = Set<K>()
+  for at, key in order {
+    invariant every other: K { placed.has(other) == order[..at].has(other) }
+    invariant every i in 0..at {
+      given.has(order[i]) and every j in 0..i { order[i] != order[j] }
+    }
+
+    if placed.has(key) or not given.has(key) { return false }
+    placed.add(key)
+  }
+
+  placed.has_all(given)
+}
+
+pub fn respects_all<K: Key + Copy + Owned>(order: [K], lists: [List<K>]) -> Bool {
+  claim if result {
+    every list in lists { rules.respects(order, list) }
+  }
+
+  ranks = first_positions(order)
+  for at, list in lists {
+    invariant every earlier in lists[..at] { rules.respects(order, earlier) }
+
+    if not respects(order, ranks, list) { return false }
+  }
+
+  true
+}
+
+fn first_positions<K: Key + Copy + Owned>(keys: [K]) -> Map<K, Int> {
+  claim every key: K { result.get(key) == keys.find(key) }
+
+  var positions = Map<K, Int>()
+  for at, key in keys {
+    invariant every other: K { positions.get(other) == keys[..at].find(other) }
+
+    if not positions.has(key) { positions[key] = at }
+  }
+
+  positions
+}
+
+fn respects<K: Key + Copy + Owned>(order: [K], ranks: Map<K, Int>, list: [K]) -> Bool {
+  proved require every key: K { ranks.get(key) == order.find(key) }
+  claim if result { rules.respects(order, list) }
+
+  var seen = Set<K>(), latest = -1
+  for at, key in list {
+    invariant every other: K { seen.has(other) == list[..at].has(other) }
+    invariant every other in list[..at] { order.find(other) is some(rank) and rank <= latest }
+    invariant every before in list[..at] {
+      every after in list[..at] {
+        if rules.puts_before(list, before, after) { rules.puts_before(order, before, after) }
+      }
+    }
+
+    if seen.has(key) { continue }
+    rank = ranks.get(key) else return false
+    if rank <= latest { return false }
+    seen.add(key)
+    latest = rank
+  }
+
+  true
+}
