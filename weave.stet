@@ -53,22 +53,29 @@ pub fn merge<T: Copy + Owned, K: Key + Copy + Owned>(
   spec given = lists.map(list => list.map(key))
 
   claim if succeeds { rules.has_each_key_once(result.map(key), given) }
-  claim if succeeds {
-    every list in given { rules.respects(result.map(key), list) }
+  claim if succeeds { rules.respects_all(result.map(key), given) }
+  claim if fails Contradiction { circle } { rules.is_circle(circle, keys_of(lists, key)) }
+  claim if fails {
+    every any_order: [K] { not rules.respects_all(any_order, given) }
   }
 
-  key_lists = lists.map(list => list.map(key))
+  key_lists = keys_of(lists, key)
   var numbering = Numbering<K>.new()
   for keys in key_lists { numbering.add_list(keys) }
 
-  order = arranging.arrange(numbering.chains, numbering.chains, numbering.keys.size) catch circle {
-    fail Contradiction {
-      circle: circle.steps.map(step => Precedence {
-        list: step.chain,
-        before: numbering.keys[step.before],
-        after: numbering.keys[step.after],
-      }),
+  order = arranging.arrange(numbering.chains, numbering.chains, numbering.keys.size) catch found {
+    circle = found.steps.map(step => Precedence {
+      list: step.chain,
+      before: numbering.keys[step.before],
+      after: numbering.keys[step.after],
+    })
+
+    if not checks.is_circle(circle, key_lists) { panic("the circle is real") }
+    prove every any_order: [K] { not rules.respects_all(any_order, key_lists) } by {
+      rules.circle_rules_out(any_order, circle, key_lists)
     }
+
+    fail Contradiction { circle }
   }
 
   items = order.map(node => {
@@ -80,6 +87,10 @@ pub fn merge<T: Copy + Owned, K: Key + Copy + Owned>(
   if not checks.has_each_key_once(keys, key_lists) { panic("the order has each key once") }
   if not checks.respects_all(keys, key_lists) { panic("the order respects every list") }
   items
+}
+
+fn keys_of<T: Owned, K: Owned>(lists: [List<T>], key: pure fn(T) -> K) -> List<List<K>> {
+  lists.map(list => list.map(key))
 }
 
 // A list, and how far to believe it. A higher number is more trusted.

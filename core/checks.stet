@@ -1,10 +1,11 @@
 // Checks an answer before the caller gets it, in linear time. These work on the caller's keys, and
 // share no code with the algorithms that found the answer.
 
+import ../weave { Precedence }
 import ./rules
 
 pub fn has_each_key_once<K: Key + Copy + Owned>(order: [K], lists: [List<K>]) -> Bool {
-  claim if result { rules.has_each_key_once(order, lists) }
+  claim result == rules.has_each_key_once(order, lists)
 
   var given = Set<K>()
   for at, list in lists {
@@ -34,9 +35,7 @@ pub fn has_each_key_once<K: Key + Copy + Owned>(order: [K], lists: [List<K>]) ->
 }
 
 pub fn respects_all<K: Key + Copy + Owned>(order: [K], lists: [List<K>]) -> Bool {
-  claim if result {
-    every list in lists { rules.respects(order, list) }
-  }
+  claim if result { rules.respects_all(order, lists) }
 
   ranks = first_positions(order)
   for at, list in lists {
@@ -83,4 +82,20 @@ fn respects<K: Key + Copy + Owned>(order: [K], ranks: Map<K, Int>, list: [K]) ->
   }
 
   true
+}
+
+pub fn is_circle<K: Key + Copy + Owned>(circle: [Precedence<K>], lists: [List<K>]) -> Bool {
+  claim result == rules.is_circle(circle, lists)
+
+  last = circle.last() else return false
+  for i in 1..circle.size {
+    if circle[i - 1].after != circle[i].before { return false }
+  }
+
+  last.after == circle[0].before and circle.all(step => is_stated(step, lists))
+}
+
+fn is_stated<K: Key + Copy + Owned>(step: Precedence<K>, lists: [List<K>]) -> Bool {
+  list = lists.get(step.list) else return false
+  list.find(step.before) is some(i) and list.find(step.after) is some(j) and i < j
 }
