@@ -113,7 +113,12 @@ pub fn merge_by_trust<T: Copy + Owned, K: Key + Copy + Owned>(
   sources: [Source<T>],
   key: pure fn(T) -> K,
 ) -> Ruling<T, K> {
-  claim rules.has_each_key_once(result.order.map(key), sources.map(source => source.items.map(key)))
+  spec given = sources.map(source => source.items.map(key))
+
+  claim rules.has_each_key_once(result.order.map(key), given)
+  claim every any_order: [K] {
+    if rules.respects_all(any_order, given) { rules.respects_all(result.order.map(key), given) }
+  }
 
   key_lists = sources.map(source => source.items.map(key))
   var ranking: List<Size> = List.filled_by(sources.size, list => list)
@@ -132,11 +137,22 @@ pub fn merge_by_trust<T: Copy + Owned, K: Key + Copy + Owned>(
     sources[ranking[origin.chain]].items[origin.position]
   })
 
-  if not checks.has_each_key_once(items.map(key), key_lists) {
-    panic("the order has each key once")
+  keys = items.map(key)
+  if not checks.has_each_key_once(keys, key_lists) { panic("the order has each key once") }
+  if not checks.respects_all(keys, key_lists) and not is_contradictory(key_lists) {
+    panic("nothing is overruled unless the lists disagree")
   }
 
   Ruling { order: items, ranking, numbering, amended, ranks: ranks_in(order) }
+}
+
+fn is_contradictory<K: Key + Copy + Owned>(lists: [List<K>]) -> Bool {
+  claim if result {
+    every any_order: [K] { not rules.respects_all(any_order, lists) }
+  }
+
+  _ = merge(lists, key => key) catch _ { return true }
+  false
 }
 
 // Yields every precedence that `order` breaks, starting with those of the most trusted list.
