@@ -1,0 +1,84 @@
+// Times the package on large inputs. Each merge checks its own answer, and panics if it's wrong.
+
+import random
+import weave { Source }
+
+// As many as an Excel sheet can have.
+const most_columns = 16_384
+
+type Sheets = List<List<Text>>
+
+// Each sheet has nine in ten of the common columns, and a few of its own.
+fn agreeing(sheet_count: Int, column_count: Int, edit rng: random.Rng) -> Sheets {
+  var sheets = List.filled(sheet_count, List<Text>())
+  for sheet in 0..sheet_count {
+    for column in 0..column_count {
+      roll = rng.below(100)
+      if roll < 90 { sheets[sheet].push("column {column}") }
+      if roll == 99 { sheets[sheet].push("column {column} of sheet {sheet}") }
+    }
+  }
+
+  sheets
+}
+
+fn with_moved_columns(take sheets: Sheets, every_nth: Int, edit rng: random.Rng) -> Sheets {
+  for at in 0..sheets.size by every_nth {
+    edit sheet = sheets[at]
+    column = sheet.remove(rng.below(sheet.size))
+    sheet.insert(rng.below(sheet.size + 1), column)
+  }
+
+  sheets
+}
+
+fn shuffled(take sheets: Sheets, edit rng: random.Rng) -> Sheets {
+  for edit sheet in sheets { rng.shuffle(edit sheet) }
+  sheets
+}
+
+fn random_pairs(count: Int, edit rng: random.Rng) -> Sheets {
+  var sheets = List.filled(count, List<Text>())
+  for edit sheet in sheets {
+    for _ in 0..2 { sheet.push("column {rng.below(count / 4)}") }
+  }
+
+  sheets
+}
+
+fn measure(label: Str, sheets: Sheets) {
+  sources = sheets.map(items => Source { items })
+  start = Clock.monotonic()
+  outcome = "{weave.merge(sheets, name => name).size} columns" catch contradiction {
+    "a circle of {contradiction.circle.size}"
+  }
+
+  merged = Clock.monotonic()
+  ruling = weave.merge_by_trust(sources, name => name)
+  settled = Clock.monotonic()
+  reason = if ruling.overruled().first() is some(lost) { ruling.explain(lost) } else { none }
+  explained = Clock.monotonic()
+
+  Console.print("{label}: {outcome}")
+  Console.print("  merge {(merged - start).ms()} ms, merge_by_trust {(settled - merged).ms()} ms")
+  if reason is not none {
+    Console.print("  first reason {(explained - settled).ms()} ms")
+  }
+}
+
+fn main() {
+  var rng = random.new(1)
+  measure("40 sheets of 200, shuffled", shuffled(agreeing(40, 200, edit rng), edit rng))
+
+  wide = agreeing(40, most_columns, edit rng)
+  measure("40 full sheets that agree", wide)
+  measure("40 full sheets, each with a column moved", with_moved_columns(wide, 1, edit rng))
+  measure("40 full sheets, shuffled", shuffled(wide, edit rng))
+
+  long = agreeing(2, 1_000_000, edit rng)
+  measure("2 lists of a million, one backward", [long[0], long[1].reversed()])
+
+  many = agreeing(100_000, 30, edit rng)
+  measure("100,000 lists of 30, a few with a column moved", with_moved_columns(many, 100, edit rng))
+  measure("10,000 random pairs", random_pairs(10_000, edit rng))
+}
