@@ -7,14 +7,18 @@
 
 import graph
 import ./accepted { Accepted }
-import ./chains { Chain, Node, ranks_in }
+import ./chains { Chain, Node, find_shared, ranks_in }
 
 // The most trusted chain comes first. Some order respects all the chains that this returns.
 pub fn amend(chains: [Chain], node_count: Size) -> List<Chain> {
   // A circle stays inside one component, and a chain never returns to a component that it has left.
   components = components_of(chains, node_count)
-  var accepted =
-    Accepted(List.filled_by(node_count, node => node).sorted_by(node => components[node]))
+
+  // A node that's in only one chain can't hold back another chain, so it's kept out of the
+  // searches.
+  is_shared = find_shared(chains, node_count)
+  all_nodes = List.filled_by(node_count, node => node)
+  var accepted = Accepted(all_nodes.sorted_by(node => (is_shared[node], components[node])))
 
   var amended = List<Chain>()
   for chain in chains {
@@ -22,7 +26,7 @@ pub fn amend(chains: [Chain], node_count: Size) -> List<Chain> {
     for part in chain.chunks_by(node => components[node]) {
       start = nodes.size
       nodes.append(amend_part(part, accepted))
-      accepted.add_chain(nodes[start..])
+      accepted.add_chain(nodes[start..].filter(node => is_shared[node]))
     }
 
     amended.push(nodes)

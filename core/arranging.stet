@@ -4,7 +4,7 @@
 // anchor and the next. A run could go anywhere between those two, but it only touches a neighbor in
 // one of two *seats*: directly after the first anchor, or directly before the second.
 
-import ./chains { Chain, Node }
+import ./chains { Chain, Node, find_shared }
 import ./seating { Seat }
 import ./sorting { Circle }
 
@@ -39,12 +39,7 @@ pub fn arrange(chains: [Chain], originals: [Chain], node_count: Size) -> List<No
 
 // A chain that shares nothing is anchored by its first node.
 fn find_anchors(chains: [Chain], node_count: Size) -> List<Bool> {
-  var chain_counts = List.filled(node_count, 0)
-  for chain in chains {
-    for node in chain { chain_counts[node] += 1 }
-  }
-
-  var is_anchor = chain_counts.map(count => count > 1)
+  var is_anchor = find_shared(chains, node_count)
   for chain in chains {
     first = chain.first() else continue
     if not chain.any(node => is_anchor[node]) { is_anchor[first] = true }

@@ -21,6 +21,16 @@ pub fn places_by_node(chains: [Chain], node_count: Size) -> List<List<Place>> {
   places
 }
 
+// Says for each node whether more than one chain has it.
+pub fn find_shared(chains: [Chain], node_count: Size) -> List<Bool> {
+  var counts = List.filled(node_count, 0)
+  for chain in chains {
+    for node in chain { counts[node] += 1 }
+  }
+
+  counts.map(count => count > 1)
+}
+
 // Returns each number's position in a list that has all of 0..order.size.
 pub fn ranks_in(order: [Int]) -> List<Int> {
   var ranks = List.filled(order.size, 0)
