@@ -46,10 +46,8 @@ pub Contradiction<K: Shown> is Shown {
 //
 // An item that's in only one list is placed beside its neighbors there. If a list repeats a key,
 // only the key's first place there counts.
-pub fn merge<T: Copy + Owned, K: Key + Copy + Owned>(
-  lists: [List<T>],
-  key: pure fn(T) -> K,
-) -> List<T> fails Contradiction<K> {
+pub fn merge<T: Copy, K: Key + Copy + Owned>(lists: [List<T>], key: pure fn(T) -> K) -> List<T>
+    fails Contradiction<K> {
   spec given = lists.map(list => list.map(key))
 
   claim if succeeds { rules.has_each_key_once(result.map(key), given) }
@@ -89,15 +87,15 @@ pub fn merge<T: Copy + Owned, K: Key + Copy + Owned>(
   items
 }
 
-fn keys_of<T: Owned, K: Owned>(lists: [List<T>], key: pure fn(T) -> K) -> List<List<K>> {
+fn keys_of<T, K: Owned>(lists: [List<T>], key: pure fn(T) -> K) -> List<List<K>> {
   lists.map(list => list.map(key))
 }
 
 // A list, and how far to believe it. A higher number is more trusted.
-pub data Source<T: Owned> { items: List<T>, trust: Int = 0 }
+pub data Source<T> { items: List<T>, trust: Int = 0 }
 
 // The outcome of `merge_by_trust`.
-pub type Ruling<T: Owned, K: Key + Copy + Owned> {
+pub type Ruling<T, K: Key + Copy + Owned> {
   pub readonly order: List<T>,
   // The caller's index of each list, with the most trusted first. The chains are in this order.
   ranking: List<Size>,
@@ -109,7 +107,7 @@ pub type Ruling<T: Owned, K: Key + Copy + Owned> {
 
 // Like `merge`, but where lists contradict one another, the more trusted one wins. Of equally
 // trusted lists, the earlier one does. Each key's item comes from the winner among those with it.
-pub fn merge_by_trust<T: Copy + Owned, K: Key + Copy + Owned>(
+pub fn merge_by_trust<T: Copy, K: Key + Copy + Owned>(
   sources: [Source<T>],
   key: pure fn(T) -> K,
 ) -> Ruling<T, K> {
@@ -162,10 +160,7 @@ pub fn Ruling.overruled(self) -> Overruled<T, K> {
 }
 
 // Use it in a `for`, or call `list()`, `count()` or `first()`.
-pub type Overruled<T: Owned, K: Key + Copy + Owned> {
-  ruling: read Ruling<T, K>,
-  steps: BrokenSteps,
-}
+pub type Overruled<T, K: Key + Copy + Owned> { ruling: read Ruling<T, K>, steps: BrokenSteps }
 
 pub Overruled<T, K> is Iterator {
   fn next(edit self) -> Precedence<K>? { @ruling.precedence(try @steps.next()) }

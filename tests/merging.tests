@@ -80,3 +80,10 @@ test "any lists get an order or a real circle" (lists: List<List<Small>>) {
 test "lists that mostly agree get an order or a real circle" (seed: u64, moves: Small) {
   expect_right_answer(model.sampled_lists(seed, 6, 16, moves / 2))
 }
+
+test "items can be borrowed" {
+  headers = ["id name city", "id phone city"].map(line => line.words().list())
+  expect weave.merge(headers, word => copy word) == ["id", "name", "phone", "city"]
+  ruling = weave.merge_by_trust(headers.map(items => weave.Source { items }), word => copy word)
+  expect ruling.order == ["id", "name", "phone", "city"]
+}
