@@ -13,3 +13,12 @@
 4. A precedence is overruled only when it would close a circle with precedences already accepted from equally or more trusted lists.
 5. Nothing is overruled in silence: the report has exactly the precedences that the order breaks.
 6. An item that's in only one list stays beside a neighbor from that list, unless other such items need the places or a contradiction moved its neighbors.
+
+## Other rules that a user would notice
+- When single-list items compete for a place, a lone item beats a row of several, whose members at least have each other. Among equals, the earlier or more trusted list is nearer to the neighbor.
+- A list that shares no key with any other is kept in one piece.
+- If a contradiction parts an item's two neighbors, it stays with the one that moved less. If rule 4 lets it be beside neither, it goes between an item that came before it in its list and one that came after.
+- `merge` reports one circle, which has at most one step from each list, but may not be the shortest.
+- `explain` gives a circle of two steps if a list that outranks the loser says the exact opposite.
+- `overruled` starts with the most trusted list. A pair of keys is reported once for each list that lost on it.
+- Trust decides, and not the number of lists that agree. The order may not be the one that overrules the fewest precedences.
