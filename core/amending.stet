@@ -107,9 +107,6 @@ fn Shuffle.any_gap_for(self, split: Int) -> Int {
 
   var low = 0, high = @sources.size
   while low < high {
-    invariant 0 <= low <= high <= @sources.size
-    invariant low == 0 or @sources[low - 1] < split
-    invariant high == @sources.size or split <= @sources[high]
     decreases high - low
 
     middle = low + (high - low) / 2

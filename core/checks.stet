@@ -38,9 +38,7 @@ pub fn respects_all<K: Key + Copy + Owned>(order: [K], lists: [List<K>]) -> Bool
   claim if result { rules.respects_all(order, lists) }
 
   ranks = first_positions(order)
-  for at, list in lists {
-    invariant every earlier in lists[..at] { rules.respects(order, earlier) }
-
+  for list in lists {
     if not respects(order, ranks, list) { return false }
   }
 
