@@ -60,7 +60,7 @@ These rules are checked on every call. It's proved that no answer that breaks on
 
 The package's own proofs use Int for items and keys. The same checks run for every type.
 
-The rest is only tested, against a plain model of the rules, on every small case and on generated ones:
+The rest is only tested, against a plain model of the rules. The tests try generated lists, and every way to make three lists from three keys (from four, for `merge_by_trust`):
 - The checks never panic.
 - A precedence is overruled only when it would close a circle with those accepted from equally or more trusted lists.
 - `overruled` lists exactly the precedences that the order breaks, and `explain` gives a real circle for each.
