@@ -30,7 +30,18 @@ fn main() {
 }
 ```
 
-demo/main.stet is a longer example. To try it, run `stet build demo/main.stet -o tmp/demo && tmp/demo`.
+demo/main.stet is a longer example. To try it, run `stet build demo/main.stet -o tmp/demo && tmp/demo`, which prints:
+
+```text
+Three sheets that agree:
+  ID, Title, Name, Nickname, Email, Street, Apartment, City, Country
+With a fourth that doesn't:
+  list 0 has name before email, but list 3 has email before name
+Trusting that one less:
+  ID, Title, Name, Nickname, Email, Fax, Street, Apartment, City, Country
+  overruled: list 3 has fax before name, but list 0 has name before email, and list 3 has email before fax
+  overruled: list 3 has email before name, but list 0 has name before email
+```
 
 | Call | What it returns |
 |-|-|

@@ -1,5 +1,7 @@
 import system { FakeLog, FakeStdout }
 
+const readme: [u8] = embed "../README.md"
+
 test "the demo prints what the README shows" {
   var stdout = FakeStdout.new()
   code = with Console = edit stdout, Log = FakeLog.new() { main() }
@@ -14,4 +16,6 @@ test "the demo prints what the README shows" {
     "  overruled: list 3 has fax before name, but list 0 has name before email, and list 3 has email before fax",
     "  overruled: list 3 has email before name, but list 0 has name before email",
   ]
+
+  expect readme.contains("```text\n{stdout.out.utf8_lossy()}```\n")
 }
