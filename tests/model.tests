@@ -56,6 +56,39 @@ pub fn can_all_be_respected(lists: [List<Int>]) -> Bool {
   not pairs.any(((before, after)) => leads_to(pairs, after, before))
 }
 
+// Returns the lists' numbers, with the most trusted first, and on a tie, the earlier.
+pub fn ranking(trusts: [Int]) -> List<Int> {
+  List.filled_by(trusts.size, list => list).sorted_by(list => (-trusts[list], list))
+}
+
+// The spec's rule on overruling. The most trusted list comes first, and the accepted precedences
+// are the ones that the order respects.
+pub fn is_fair(order: [Int], lists: [List<Int>]) -> Bool {
+  var accepted = List<(Int, Int)>()
+  for list in lists {
+    accepted.append(kept(order, list))
+    for (before, after) in broken(order, list) {
+      if not leads_to(accepted, after, before) { return false }
+    }
+  }
+
+  true
+}
+
+pub fn is_shared(key: Int, lists: [List<Int>]) -> Bool { lists.count(list => list.has(key)) > 1 }
+
+pub fn are_side_by_side(order: [Int], a: Int, b: Int) -> Bool {
+  order.find(a) is some(i) and order.get(i + 1) == b
+}
+
+// Says whether the order has the key next to a neighbor from the list, and on the same side of it.
+pub fn is_beside_neighbor(order: [Int], list: [Int], key: Int) -> Bool {
+  list.any(other => {
+    (are_side_by_side(list, key, other) and are_side_by_side(order, key, other))
+      or (are_side_by_side(list, other, key) and are_side_by_side(order, other, key))
+  })
+}
+
 // Returns every list of distinct keys below `key_count`, including the empty one.
 pub fn all_lists(key_count: Int) -> List<List<Int>> {
   var lists: List<List<Int>> = [[]], next = 0
@@ -80,12 +113,28 @@ pub fn sampled_lists(seed: u64, list_count: Int, key_count: Int, moves: Int) -> 
     for _ in 0..=rng.below(list_count) { lists[rng.below(list_count)].push_unique(key) }
   }
 
+  move_keys(edit lists, moves, edit rng)
+  lists
+}
+
+// Returns sixteen short parts of one hidden order, which often leave a choice of what comes next.
+pub fn short_lists(seed: u64, moves: Int) -> List<List<Int>> {
+  var rng = random.new(seed), lists = List.filled(16, List<Int>())
+  for edit list in lists {
+    list.push(rng.below(2))
+    for _ in 0..rng.below(3) { list.push_unique(2 + rng.below(10)) }
+    list.sort()
+  }
+
+  move_keys(edit lists, moves, edit rng)
+  lists
+}
+
+fn move_keys(edit lists: List<List<Int>>, moves: Int, edit rng: random.Rng) {
   for _ in 0..moves {
-    edit list = lists[rng.below(list_count)]
+    edit list = lists[rng.below(lists.size)]
     if list.is_empty() { continue }
     key = list.remove(rng.below(list.size))
     list.insert(rng.below(list.size + 1), key)
   }
-
-  lists
 }

@@ -1,6 +1,6 @@
-import weave
+import weave { Source }
 import ./letters { merged }
-import ./model
+import ./model { Small, are_side_by_side }
 
 test "an item is followed by its most usual follower" {
   expect merged(["ab", "ab", "ac", "ac", "ac"]) == "acb"
@@ -37,18 +37,11 @@ test "items that all need one place queue for it" {
   expect merged(["xb", "yb", "ab", "ab"]) == "ayxb"
 }
 
-fn are_side_by_side(order: [Int], a: Int, b: Int) -> Bool {
-  order.find(a) is some(i) and order.get(i + 1) == b
-}
-
 // Counts the keys that are in only one list, and are next to a neighbor from it.
 fn count_beside_neighbors(order: [Int], lists: [List<Int>]) -> Int {
   order.count(key => {
     homes = lists.filter(list => list.has(key))
-    homes.size == 1 and order.any(other => {
-      (are_side_by_side(homes[0], key, other) and are_side_by_side(order, key, other))
-        or (are_side_by_side(homes[0], other, key) and are_side_by_side(order, other, key))
-    })
+    homes.size == 1 and model.is_beside_neighbor(order, homes[0], key)
   })
 }
 
@@ -91,4 +84,56 @@ test "items that always come as a pair are never parted" (seed: u64) {
   with_twins = lists.map(list => list.flat_map(key => with_twin(key)))
   order = weave.merge(with_twins, key => key)
   for key in 0..20 by 3 { expect are_side_by_side(order, key, key + 100) }
+}
+
+// The lists agree with the order, and the one that wins a tie comes first. Returns how many times
+// the count of lists decided against the first follower that could have come next.
+fn expect_usual_followers(whole_order: [Int], whole_lists: [List<Int>]) -> Int {
+  order = whole_order.filter(key => model.is_shared(key, whole_lists))
+  lists = whole_lists.map(list => list.filter(key => order.has(key)))
+
+  var upsets = 0
+  for i, key in order {
+    heads = lists.map(list => list.first_where(other => not order[..i + 1].has(other)))
+    followers = lists.filter_map(list => list.get(try list.find(key) + 1))
+    ready = followers.filter(follower => {
+      every at, list in lists { not list.has(follower) or heads[at] == follower }
+    })
+
+    most = ready.map(follower => ready.count(other => other == follower)).max() else continue
+    winner = ready.first_where(follower => ready.count(other => other == follower) == most)
+    expect order.get(i + 1) == winner
+    if winner != ready[0] { upsets += 1 }
+  }
+
+  upsets
+}
+
+test "of the followers that could come next, the most usual one does" {
+  var upsets = 0
+  for seed in 0..300 {
+    lists = model.short_lists(u64(seed), 0)
+    upsets += expect_usual_followers(weave.merge(lists, key => key), lists)
+  }
+
+  expect upsets >= 30
+}
+
+test "after a ruling, followers are counted in the lists as it rearranged them" (
+  seed: u64,
+  moves: Small,
+  trusts: [Small; 16],
+) {
+  lists = model.short_lists(seed, moves)
+  sources = List.filled_by(lists.size, i => Source { items: lists[i], trust: trusts[i] })
+  order = weave.merge_by_trust(sources, key => key).order
+  ranking = model.ranking(trusts.map(trust => Int(trust)))
+  _ = expect_usual_followers(order, ranking.map(i => order.filter(key => lists[i].has(key))))
+}
+
+test "a list that shares no key is kept in one piece" (seed: u64, moves: Small, at: Small) {
+  var lists = model.sampled_lists(seed, 6, 12, moves)
+  lists.insert(at, [102, 100, 101])
+  order = weave.merge_by_trust(lists.map(items => Source { items }), key => key).order
+  expect are_side_by_side(order, 102, 100) and are_side_by_side(order, 100, 101)
 }
