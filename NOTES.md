@@ -12,12 +12,13 @@
 3. A circle that I'm shown is real: each step is something that the named list says, and the steps lead back to where they began.
 4. A precedence is overruled only when it would close a circle with precedences already accepted from equally or more trusted lists.
 5. Nothing is overruled in silence: the report has exactly the precedences that the order breaks.
-6. An item that's in only one list stays beside a neighbor from that list, unless other such items need the places or a contradiction moved its neighbors.
+6. An item that's in only one list stays beside a neighbor from that list, unless other such items need the places or rule 4 lets it be beside neither.
 
 ## Other rules that a user would notice
-- When single-list items compete for a place, a lone item beats a row of several, whose members at least have each other. Among equals, the earlier or more trusted list is nearer to the neighbor.
+- When single-list items compete for a place, a lone item beats a row of several, whose members at least have each other. Both beat an item that a contradiction has parted from both of its neighbors. Among equals, the earlier or more trusted list is nearer to the neighbor.
+- A shared item's followers are counted as if the single-list items weren't there, and after a contradiction, as if each list were rearranged to match the order.
 - A list that shares no key with any other is kept in one piece.
-- If a contradiction parts an item's two neighbors, it stays with the one that moved less. If rule 4 lets it be beside neither, it goes between an item that came before it in its list and one that came after.
+- If a contradiction parts an item's two neighbors, it stays with the one that moved less, even if it has to queue there. Moves are counted among the keys that the contradiction involves and that a list which outranks its own has too, and a tie goes to the neighbor before it. If rule 4 lets it be beside neither, it goes between an item that came before it in its list and one that came after.
 - `merge` reports one circle, which has at most one step from each list, but may not be the shortest.
 - `explain` gives a circle of two steps if a list that outranks the loser says the exact opposite.
 - `overruled` starts with the most trusted list. A pair of keys is reported once for each list that lost on it.

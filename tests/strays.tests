@@ -1,0 +1,118 @@
+// Where a *stray*, an item that's in only one list, goes when the lists contradict one another.
+
+import random
+import weave { Source }
+import ./letters { settled }
+import ./model { Small, are_side_by_side, is_beside_neighbor }
+
+// Strays are numbered from here.
+const stray = 100
+
+fn ruled(lists: [List<Int>]) -> List<Int> {
+  weave.merge_by_trust(lists.map(items => Source { items }), key => key).order
+}
+
+// Adds a list for each key, so that none of them is a stray.
+fn all_shared(lists: [List<Int>]) -> List<List<Int>> {
+  lists + model.distinct(lists.flat_map(list => list)).map(key => List.filled(1, key))
+}
+
+// Tries the stray in every other place. If one is beside a neighbor and fair, then the stray has to
+// be beside a neighbor too, unless another stray needs such a place.
+fn expect_best_place(order: [Int], lists: [List<Int>], key: Int) {
+  home = lists.first_where(list => list.has(key)) else panic("a stray has a list")
+  others = order.filter(other => other != key)
+  fair_places = List.filled_by(others.size + 1, place => place).filter(place => {
+    rival = others[..place] + [key] + others[place..]
+    is_beside_neighbor(rival, home, key) and model.is_fair(rival, lists)
+  })
+
+  is_contested = fair_places.any(
+    place => 0 < place < others.size and lists.any(list => {
+      (left, right) = (others[place - 1], others[place])
+      max(left, right) >= stray and are_side_by_side(list, left, right)
+    })
+  )
+
+  expect fair_places.is_empty() or is_contested or is_beside_neighbor(order, home, key)
+}
+
+test "a stray in three lists of four keys is beside a neighbor if that's fair" {
+  lists = model.all_lists(4)
+  for size in 0..=4 {
+    first = List.filled_by(size, key => key)
+    for second in lists {
+      for third in lists.filter(list => list.size != 1) {
+        for at in 0..=third.size {
+          given = all_shared([first, second, third])
+          with_stray = given[..2] + [third[..at] + [stray] + third[at..]] + given[3..]
+          expect_best_place(ruled(with_stray), with_stray, stray)
+        }
+      }
+    }
+  }
+}
+
+// Returns lists that disagree, with rows of `row_size` strays in a third of their gaps.
+fn lists_with_strays(seed: u64, moves: Int, row_size: Int) -> List<List<Int>> {
+  var lists = all_shared(model.sampled_lists(seed, 4, 8, moves)), rng = random.new(seed)
+  var next = stray
+  for edit list in lists[..4] {
+    for at in reverse 0..=list.size {
+      if rng.below(3) > 0 { continue }
+      for _ in 0..row_size {
+        list.insert(at, next)
+        next += 1
+      }
+    }
+  }
+
+  lists
+}
+
+test "each of many strays is beside a neighbor, if that's fair and there's room" (
+  seed: u64,
+  moves: Small,
+) {
+  lists = lists_with_strays(seed, 2 * moves, 1)
+  order = ruled(lists)
+  for key in order.filter(key => key >= stray) { expect_best_place(order, lists, key) }
+}
+
+test "a row of strays is never parted" (seed: u64, moves: Small) {
+  order = ruled(lists_with_strays(seed, 2 * moves, 2))
+  for key in order.filter(key => key >= stray and key % 2 == 0) {
+    expect are_side_by_side(order, key + 1, key)
+  }
+}
+
+test "a stray whose neighbors are parted stays with the one that moved less" {
+  // The first list has each key at its own number.
+  first = List.filled_by(5, key => key)
+  for second in model.all_lists(5).filter(list => list.size == 5) {
+    for at in 1..5 {
+      (previous, next) = (second[at - 1], second[at])
+      lists = [first, second[..at] + [stray] + second[at..]]
+      after_previous = first[..previous + 1] + [stray] + first[previous + 1..]
+      before_next = first[..next] + [stray] + first[next..]
+      if not model.is_fair(after_previous, lists) or not model.is_fair(before_next, lists) {
+        continue
+      }
+
+      has_next_moved_less = (next - at).abs() < (previous - (at - 1)).abs()
+      expect ruled(lists) == if has_next_moved_less { before_next } else { after_previous }
+    }
+  }
+}
+
+test "two strays keep their own neighbors when the key between them moves away" {
+  expect settled(["bamc", "bamc", "axbyc"]) == "baxmyc"
+}
+
+test "a stray that has lost both neighbors doesn't take another's place" {
+  expect settled(["badc", "abxcd", "ay", "zd"]) == "bayxzdc"
+}
+
+test "strays that a ruling brought together don't count as a row" {
+  expect settled(["bac", "bac", "apq", "axby"]) == "baxypqc"
+}
