@@ -11,6 +11,7 @@ import ./core/checks
 import ./core/explaining
 import ./core/numbering { Numbering }
 import ./core/overruling { BrokenSteps }
+import ./core/ranking { rank_by_trust, winners_come_first }
 import ./core/rules
 
 // Says that a list has one key somewhere before another. `list` is its index in the call.
@@ -52,6 +53,12 @@ pub fn merge<T: Copy, K: Key + Copy + Owned>(lists: [List<T>], key: pure fn(T) -
 
   claim if succeeds { rules.has_each_key_once(result.map(key), given) }
   claim if succeeds { rules.respects_all(result.map(key), given) }
+  claim if succeeds {
+    every item in result {
+      rules.stands_for(item, key(item), lists, given, lists.map(_ => 0))
+    }
+  }
+
   claim if fails Contradiction { circle } { rules.is_circle(circle, keys_of(lists, key)) }
   claim if fails {
     every any_order: [K] { not rules.respects_all(any_order, given) }
@@ -59,7 +66,11 @@ pub fn merge<T: Copy, K: Key + Copy + Owned>(lists: [List<T>], key: pure fn(T) -
 
   key_lists = keys_of(lists, key)
   var numbering = Numbering<K>.new()
-  for keys in key_lists { numbering.add_list(keys) }
+  for at, keys in key_lists {
+    invariant numbering.lists == key_lists[..at]
+
+    numbering.add_list(keys)
+  }
 
   order = arranging.arrange(numbering.chains, numbering.chains, numbering.keys.size) catch found {
     circle = found.steps.map(step => Precedence {
@@ -112,18 +123,27 @@ pub fn merge_by_trust<T: Copy, K: Key + Copy + Owned>(
   key: pure fn(T) -> K,
 ) -> Ruling<T, K> {
   spec given = sources.map(source => source.items.map(key))
+  spec trusts = sources.map(source => source.trust)
 
   claim rules.has_each_key_once(result.order.map(key), given)
+  claim every item in result.order {
+    rules.stands_for(item, key(item), sources.map(source => source.items), given, trusts)
+  }
+
   claim every any_order: [K] {
     if rules.respects_all(any_order, given) { rules.respects_all(result.order.map(key), given) }
   }
 
   key_lists = sources.map(source => source.items.map(key))
-  var ranking: List<Size> = List.filled_by(sources.size, list => list)
-  ranking.sort_with((a, b) => sources[a].trust > sources[b].trust)
+  ranking = rank_by_trust(sources.map(source => source.trust))
 
   var numbering = Numbering<K>.new()
-  for list in ranking { numbering.add_list(key_lists[list]) }
+  for at, list in ranking {
+    invariant numbering.lists.size == at
+    invariant every chain in 0..at { numbering.lists[chain] == key_lists[ranking[chain]] }
+
+    numbering.add_list(key_lists[list])
+  }
 
   amended = amending.amend(numbering.chains, numbering.keys.size)
   order = arranging.arrange(amended, numbering.chains, numbering.keys.size) catch _ {
@@ -136,6 +156,20 @@ pub fn merge_by_trust<T: Copy, K: Key + Copy + Owned>(
   })
 
   keys = items.map(key)
+  prove every rank, item in items {
+    rules.stands_for(item, key(item), sources.map(source => source.items), given, trusts)
+  } by {
+    spec origin = numbering.origins[order[rank]]
+    spec winner = ranking[origin.chain]
+    prove given[winner].find(numbering.keys[order[rank]]) == origin.position
+    prove key(item) == numbering.keys[order[rank]]
+    prove every rival in 0..given.size {
+      if rules.outranks(trusts, rival, winner) { not given[rival].has(key(item)) }
+    } by {
+      winners_come_first(ranking, trusts, rival, origin.chain)
+    }
+  }
+
   if not checks.has_each_key_once(keys, key_lists) { panic("the order has each key once") }
   if not checks.respects_all(keys, key_lists) and not is_contradictory(key_lists) {
     panic("nothing is overruled unless the lists disagree")

@@ -31,6 +31,33 @@ pub spec fn respects_all<K: Equal + Exact>(order: [K], lists: [List<K>]) -> Bool
   every list in lists { respects(order, list) }
 }
 
+// Says that list `a` wins against list `b`. Of equally trusted lists, the earlier one does.
+pub spec fn outranks(trusts: [Int], a: Int, b: Int) -> Bool {
+  trusts.get(a) is some(own)
+    and trusts.get(b) is some(other)
+    and (own > other or (own == other and a < b))
+}
+
+// Says that the item is the first with its key, in the list that outranks all others with that key.
+// `keys` has the key of each item in `lists`.
+pub spec fn stands_for<T: Exact, K: Equal + Exact>(
+  item: T,
+  key: K,
+  lists: [List<T>],
+  keys: [List<K>],
+  trusts: [Int],
+) -> Bool {
+  any winner in 0..keys.size {
+    keys[winner].find(key) is some(position)
+      and winner < lists.size
+      and position < lists[winner].size
+      and identical(lists[winner][position], item)
+      and (every rival in 0..keys.size {
+        if outranks(trusts, rival, winner) { not keys[rival].has(key) }
+      })
+  }
+}
+
 pub spec fn is_circle<K: Equal + Owned>(circle: [Precedence<K>], lists: [List<K>]) -> Bool {
   circle.size > 0
     and (every step in circle {
