@@ -1,0 +1,154 @@
+// Checks that an order overrules a precedence only when it would close a circle. It goes by the
+// chains as the caller gave them, and trusts nothing that `amend` worked out.
+//
+// Trying every pair would be quadratic. So it reads each chain's nodes as the order has them, and
+// only tries those that are side by side. If accepted precedences lead from each to the next, they
+// lead from any of them to any later one.
+
+import ./chains { Chain, Node, Step, find_shared }
+import ./ways { is_fair_to, is_forward, is_ranked, leads }
+
+// The most trusted chain comes first. `components` only narrows the searches, so if it's wrong, a
+// fair order may be refused, but an unfair one still can't pass.
+pub fn is_fair(chains: [Chain], ranks: [Int], components: [u32]) -> Bool {
+  proved require is_ranked(chains, ranks)
+  claim if result {
+    every chain in 0..chains.size { is_fair_to(chains, ranks, chain) }
+  }
+
+  is_shared = find_shared(chains, ranks.size)
+  var links = Links(chains, ranks)
+  for chain, nodes in chains {
+    invariant links.chains == chains and links.ranks == ranks and links.current == chain
+    invariant every earlier in 0..chain { is_fair_to(chains, ranks, earlier) }
+
+    var positions = List.filled_by(nodes.size, position => position)
+    positions.sort_by_int(position => ranks[nodes[position]])
+    if not links.joins_up(positions) { return false }
+    proof ways.joined_chain_is_fair(chains, ranks, chain, positions)
+
+    // A way from one chain to another only needs shared nodes, and stays in one component.
+    var previous: Node? = none
+    for position in positions {
+      invariant links.chains == chains and links.ranks == ranks and links.current == chain
+      invariant if previous is some(before) { nodes.has(before) }
+
+      node = nodes[position]
+      if not is_shared[node] { continue }
+      if previous is some(before)
+          and components[before] == components[node]
+          and ranks[before] < ranks[node] {
+        links.add(before, node)
+      }
+
+      previous = node
+    }
+
+    links.next_chain()
+  }
+
+  true
+}
+
+// Pairs of nodes that accepted precedences are known to lead between.
+type Links {
+  chains: [Chain],
+  ranks: [Int],
+  // The chain that's being checked.
+  current: Size,
+  successors: List<List<Node>>,
+  pairs: Set<(Node, Node)>,
+  // The searches are numbered, and this has the latest to reach each node.
+  visits: List<Int>,
+  search_count: Int,
+}
+  claim is_ranked(@chains, @ranks)
+  claim every before, afters in @successors {
+    every after in afters { leads(@chains, @ranks, @current, before, after) }
+  }
+
+fn Links.new(chains: [Chain], ranks: [Int]) -> Links {
+  proved require is_ranked(chains, ranks)
+
+  Links {
+    chains,
+    ranks,
+    current: 0,
+    successors: List.filled(ranks.size, List<Node>()),
+    pairs: Set(),
+    visits: List.filled(ranks.size, 0),
+    search_count: 0,
+  }
+}
+
+fn Links.add(edit self, before: Node, after: Node) {
+  proved require leads(@chains, @ranks, @current, before, after)
+
+  if @pairs.has((before, after)) { return }
+  @pairs.add((before, after))
+  @successors[before].push(after)
+}
+
+fn Links.next_chain(edit self) {
+  claim @current == old @current + 1
+
+  prove every before, afters in @successors {
+    every after in afters { leads(@chains, @ranks, @current + 1, before, after) }
+  } by {
+    ways.ways_remain(@chains, @ranks, @current, @current + 1, before, after)
+  }
+
+  @current += 1
+}
+
+// Says whether accepted precedences lead through the current chain's nodes in the given order.
+fn Links.joins_up(edit self, positions: [Int]) -> Bool {
+  proved require @current < @chains.size
+  claim if result { ways.is_joined(@chains, @ranks, @current, positions) }
+
+  nodes = @chains[@current]
+  for i in 1..positions.size {
+    invariant @chains == old @chains and @ranks == old @ranks and @current == old @current
+    invariant ways.is_joined(@chains, @ranks, @current, positions.first_items(i))
+
+    (before, after) = (nodes[positions[i - 1]], nodes[positions[i]])
+    if positions[i - 1] < positions[i] and @ranks[before] < @ranks[after] {
+      proof ways.step_leads(@chains, @ranks, Step { chain: @current, before, after })
+    } else if not @connects(before, after) {
+      return false
+    }
+  }
+
+  true
+}
+
+// Only visits nodes that the order has between the two. So a chain's searches never overlap, and
+// together they visit each node at most once.
+fn Links.connects(edit self, start: Node, goal: Node) -> Bool {
+  claim if result { leads(@chains, @ranks, @current, start, goal) }
+
+  @search_count += 1
+  var stack: List<Node> = [start]
+  while stack.pop() is some(node) {
+    invariant every reached in stack {
+      reached == start or leads(@chains, @ranks, @current, start, reached)
+    }
+
+    for next in @successors[node] {
+      invariant every reached in stack {
+        reached == start or leads(@chains, @ranks, @current, start, reached)
+      }
+
+      prove leads(@chains, @ranks, @current, start, next) by {
+        if node != start { ways.ways_join(@chains, @ranks, @current, start, node, next) }
+      }
+
+      if next == goal { return true }
+      if @ranks[next] > @ranks[goal] or @visits[next] == @search_count { continue }
+      @visits[next] = @search_count
+      stack.push(next)
+    }
+  }
+
+  false
+}
