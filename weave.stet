@@ -9,10 +9,12 @@ import ./core/arranging
 import ./core/chains { Chain, Step, ranks_in }
 import ./core/checks
 import ./core/explaining
+import ./core/fairness
 import ./core/numbering { Numbering }
 import ./core/overruling { BrokenSteps }
 import ./core/ranking { rank_by_trust, winners_come_first }
-import ./core/rules
+import ./core/rules { Outcome }
+import ./core/translating { translates }
 
 // Says that a list has one key somewhere before another. `list` is its index in the call.
 pub data Precedence<K: Owned> { list: Size, before: K, after: K }
@@ -114,7 +116,10 @@ pub type Ruling<T, K: Key + Copy + Owned> {
   amended: List<Chain>,
   // Each node's position in `order`.
   ranks: List<Int>,
+  // The same ruling in terms of the caller's keys, which is what the claims are about.
+  outcome: ProofOnly<Outcome<K>>,
 }
+  claim translates(@outcome, @ranking, @numbering, @ranks)
 
 // Like `merge`, but where lists contradict one another, the more trusted one wins. Of equally
 // trusted lists, the earlier one does. Each key's item comes from the winner among those with it.
@@ -128,6 +133,26 @@ pub fn merge_by_trust<T: Copy, K: Key + Copy + Owned>(
   claim rules.has_each_key_once(result.order.map(key), given)
   claim every item in result.order {
     rules.stands_for(item, key(item), sources.map(source => source.items), given, trusts)
+  }
+
+  claim result.outcome == Outcome { lists: given, trusts, order: result.order.map(key) }
+
+  // A precedence is overruled only when it would close a circle with those that were accepted.
+  claim rules.is_fair(result.outcome)
+
+  // No list loses anything because of lists that it outranks, so the most trusted one never does.
+  claim every list, keys in given {
+    every any_order: [K] {
+      if rules.respects_down_to(any_order, result.outcome, list) {
+        rules.respects(result.order.map(key), keys)
+      }
+    }
+  }
+
+  claim every list, keys in given {
+    if every rival in 0..given.size { not rules.outranks(trusts, rival, list) } {
+      rules.respects(result.order.map(key), keys)
+    }
   }
 
   claim every any_order: [K] {
@@ -145,7 +170,8 @@ pub fn merge_by_trust<T: Copy, K: Key + Copy + Owned>(
     numbering.add_list(key_lists[list])
   }
 
-  amended = amending.amend(numbering.chains, numbering.keys.size)
+  components = amending.components_of(numbering.chains, numbering.keys.size)
+  amended = amending.amend(numbering.chains, components)
   order = arranging.arrange(amended, numbering.chains, numbering.keys.size) catch _ {
     panic("amended chains agree with one another")
   }
@@ -171,20 +197,18 @@ pub fn merge_by_trust<T: Copy, K: Key + Copy + Owned>(
   }
 
   if not checks.has_each_key_once(keys, key_lists) { panic("the order has each key once") }
-  if not checks.respects_all(keys, key_lists) and not is_contradictory(key_lists) {
-    panic("nothing is overruled unless the lists disagree")
+
+  ranks = ranks_in(order)
+  spec outcome = Outcome { lists: key_lists, trusts, order: keys }
+  prove every rank, node in order { keys[rank] == numbering.keys[node] }
+  proof translating.order_translates(outcome, ranking, numbering, order, ranks)
+  if not fairness.is_fair(numbering.chains, ranks, components) {
+    panic("a precedence is overruled only when it would close a circle")
   }
 
-  Ruling { order: items, ranking, numbering, amended, ranks: ranks_in(order) }
-}
-
-fn is_contradictory<K: Key + Copy + Owned>(lists: [List<K>]) -> Bool {
-  claim if result {
-    every any_order: [K] { not rules.respects_all(any_order, lists) }
-  }
-
-  _ = merge(lists, key => key) catch _ { return true }
-  false
+  proof translating.fairness_translates(outcome, ranking, numbering, ranks)
+  proof rules.winners_lose_nothing(outcome)
+  Ruling { order: items, ranking, numbering, amended, ranks, outcome: proof_only(outcome) }
 }
 
 // Yields every precedence that `order` breaks, starting with those of the most trusted list.

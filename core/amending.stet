@@ -10,9 +10,8 @@ import ./accepted { Accepted }
 import ./chains { Chain, Node, find_shared, ranks_in }
 
 // The most trusted chain comes first. Some order respects all the chains that this returns.
-pub fn amend(chains: [Chain], node_count: Size) -> List<Chain> {
-  // A circle stays inside one component, and a chain never returns to a component that it has left.
-  components = components_of(chains, node_count)
+pub fn amend(chains: [Chain], components: [u32]) -> List<Chain> {
+  node_count = components.size
 
   // A node that's in only one chain can't hold back another chain, so it's kept out of the
   // searches.
@@ -35,8 +34,9 @@ pub fn amend(chains: [Chain], node_count: Size) -> List<Chain> {
   amended
 }
 
-// Returns the number of each node's strongly connected component.
-fn components_of(chains: [Chain], node_count: Size) -> List<u32> {
+// Returns the number of each node's strongly connected component. A circle stays inside one
+// component, and a chain never returns to a component that it has left.
+pub fn components_of(chains: [Chain], node_count: Size) -> List<u32> {
   var edges = List<(Int, Int)>()
   for chain in chains {
     for i in 1..chain.size { edges.push((chain[i - 1], chain[i])) }

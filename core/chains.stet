@@ -33,6 +33,10 @@ pub fn find_shared(chains: [Chain], node_count: Size) -> List<Bool> {
 
 // Returns each number's position in a list that has all of 0..order.size.
 pub fn ranks_in(order: [Int]) -> List<Int> {
+  claim result.size == order.size
+  claim every rank in result { 0 <= rank < order.size }
+  claim every number in order { 0 <= number < order.size and order[result[number]] == number }
+
   var ranks = List.filled(order.size, 0)
   for rank, number in order { ranks[number] = rank }
   ranks

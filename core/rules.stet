@@ -67,15 +67,62 @@ pub spec fn is_circle<K: Equal + Owned>(circle: [Precedence<K>], lists: [List<K>
     and circle[circle.size - 1].after == circle[0].before
 }
 
+// The keys of the lists that a ruling was given, their trusts, and the order that it chose.
+pub spec data Outcome<K: Owned> { lists: List<List<K>>, trusts: List<Int>, order: List<K> }
+
+pub spec fn is_stated<K: Equal + Owned>(outcome: Outcome<K>, step: Precedence<K>) -> Bool {
+  step.list < outcome.lists.size and puts_before(outcome.lists[step.list], step.before, step.after)
+}
+
+pub spec fn is_accepted<K: Equal + Owned>(outcome: Outcome<K>, step: Precedence<K>) -> Bool {
+  is_stated(outcome, step) and puts_before(outcome.order, step.before, step.after)
+}
+
+pub spec fn is_overruled<K: Equal + Owned>(outcome: Outcome<K>, step: Precedence<K>) -> Bool {
+  is_stated(outcome, step) and not puts_before(outcome.order, step.before, step.after)
+}
+
+// Says that the circle starts with `lost`, and that its other steps were all accepted, from the
+// same list or from those that outrank it.
+pub spec fn is_reason<K: Equal + Owned>(
+  outcome: Outcome<K>,
+  lost: Precedence<K>,
+  circle: [Precedence<K>],
+) -> Bool {
+  is_circle(circle, outcome.lists)
+    and circle[0] == lost
+    and (every i in 1..circle.size {
+      is_accepted(outcome, circle[i])
+        and (circle[i].list == lost.list or outranks(outcome.trusts, circle[i].list, lost.list))
+    })
+}
+
+pub spec fn is_fair<K: Equal + Owned>(outcome: Outcome<K>) -> Bool {
+  every lost: Precedence<K> {
+    if is_overruled(outcome, lost) {
+      any circle: [Precedence<K>] { is_reason(outcome, lost, circle) }
+    }
+  }
+}
+
+// Says that the order respects this list, and all those that outrank it.
+pub spec fn respects_down_to<K: Equal + Owned>(order: [K], outcome: Outcome<K>, list: Int) -> Bool {
+  every rival, keys in outcome.lists {
+    if rival == list or outranks(outcome.trusts, rival, list) { respects(order, keys) }
+  }
+}
+
 pub proof fn circle_rules_out<K: Equal + Owned>(
   order: [K],
   circle: [Precedence<K>],
   lists: [List<K>],
 ) {
   require is_circle(circle, lists)
-  claim not respects_all(order, lists)
+  claim any step in circle { not respects(order, lists[step.list]) }
 
-  if respects_all(order, lists) { steps_lead_forward(order, circle, lists, circle.size - 1) }
+  if every step in circle { respects(order, lists[step.list]) } {
+    steps_lead_forward(order, circle, lists, circle.size - 1)
+  }
 }
 
 proof fn steps_lead_forward<K: Equal + Owned>(
@@ -84,11 +131,50 @@ proof fn steps_lead_forward<K: Equal + Owned>(
   lists: [List<K>],
   last: Int,
 ) {
-  require is_circle(circle, lists), respects_all(order, lists), 0 <= last < circle.size
+  require is_circle(circle, lists), 0 <= last < circle.size
+  require every step in circle { respects(order, lists[step.list]) }
   claim puts_before(order, circle[0].before, circle[last].after)
   decreases last
 
   prove puts_before(order, circle[last].before, circle[last].after)
 
   if last > 0 { steps_lead_forward(order, circle, lists, last - 1) }
+}
+
+// In a fair outcome, a list only loses if no order could satisfy both it and those that outrank it.
+pub proof fn winners_lose_nothing<K: Equal + Owned>(outcome: Outcome<K>) {
+  require is_fair(outcome), outcome.lists.size <= 1 << 48
+  claim every list, keys in outcome.lists {
+    every any_order: [K] {
+      if respects_down_to(any_order, outcome, list) { respects(outcome.order, keys) }
+    }
+  } by {
+    list_loses_nothing(outcome, list, any_order)
+  }
+
+  claim every list, keys in outcome.lists {
+    if every rival in 0..outcome.lists.size { not outranks(outcome.trusts, rival, list) } {
+      respects(outcome.order, keys)
+    }
+  } by {
+    list_loses_nothing(outcome, list, keys)
+  }
+}
+
+proof fn list_loses_nothing<K: Equal + Owned>(outcome: Outcome<K>, list: Size, any_order: [K]) {
+  require is_fair(outcome), list < outcome.lists.size, respects_down_to(any_order, outcome, list)
+  claim respects(outcome.order, outcome.lists[list])
+
+  spec keys = outcome.lists[list]
+  prove every before in keys {
+    every after in keys {
+      not is_overruled(outcome, Precedence { list, before, after })
+    }
+  } by {
+    prove every circle: [Precedence<K>] {
+      not is_reason(outcome, Precedence { list, before, after }, circle)
+    } by {
+      if is_circle(circle, outcome.lists) { circle_rules_out(any_order, circle, outcome.lists) }
+    }
+  }
 }

@@ -1,0 +1,174 @@
+// Carries what's known about nodes and chains over to the caller's keys and lists. Nothing here
+// ever runs.
+
+import ../weave { Precedence }
+import ./chains { Node, Step }
+import ./numbering { Numbering }
+import ./ranking { is_ranking }
+import ./rules { Outcome, puts_before }
+import ./ways
+
+// Says that the chains are the outcome's lists, with the most trusted first, and that `ranks` is
+// its order.
+pub spec fn translates<K: Key + Copy + Owned>(
+  outcome: Outcome<K>,
+  ranking: [Size],
+  numbering: Numbering<K>,
+  ranks: [Int],
+) -> Bool {
+  has_lists(outcome, ranking, numbering)
+    and ways.is_ranked(numbering.chains, ranks)
+    and (every node, key in numbering.keys {
+      node < ranks.size and outcome.order.find(key) == ranks[node]
+    })
+}
+
+pub spec fn has_lists<K: Key + Copy + Owned>(
+  outcome: Outcome<K>,
+  ranking: [Size],
+  numbering: Numbering<K>,
+) -> Bool {
+  is_ranking(ranking, outcome.trusts)
+    and outcome.lists.size == ranking.size
+    and numbering.lists.size == ranking.size
+    and (every chain, list in ranking { numbering.lists[chain] == outcome.lists[list] })
+}
+
+// Says that the step and the precedence mean the same.
+pub spec fn is_step_for<K: Key + Copy + Owned>(
+  step: Step,
+  precedence: Precedence<K>,
+  ranking: [Size],
+  numbering: Numbering<K>,
+) -> Bool {
+  ranking.get(step.chain) == precedence.list
+    and numbering.keys.get(step.before) == precedence.before
+    and numbering.keys.get(step.after) == precedence.after
+}
+
+pub proof fn order_translates<K: Key + Copy + Owned>(
+  outcome: Outcome<K>,
+  ranking: [Size],
+  numbering: Numbering<K>,
+  order: [Node],
+  ranks: [Int],
+) {
+  require has_lists(outcome, ranking, numbering),
+    rules.has_each_key_once(outcome.order, outcome.lists)
+  require outcome.order.size == order.size, ranks.size == order.size
+  require every rank, node in order { numbering.keys.get(node) == outcome.order[rank] }
+  require every rank in ranks { 0 <= rank < order.size }
+  require every node in order { 0 <= node < order.size and order[ranks[node]] == node }
+  claim translates(outcome, ranking, numbering, ranks)
+
+  prove every node, key in numbering.keys {
+    node < ranks.size and outcome.order.find(key) == ranks[node]
+  } by {
+    prove outcome.lists[ranking[numbering.origins[node].chain]].has(key)
+    prove outcome.order.has(key)
+    prove order.has(node)
+  }
+
+  prove every chain in numbering.chains { ways.is_chain(chain, ranks.size) }
+}
+
+pub proof fn step_translates<K: Key + Copy + Owned>(
+  outcome: Outcome<K>,
+  ranking: [Size],
+  numbering: Numbering<K>,
+  ranks: [Int],
+  step: Step,
+  precedence: Precedence<K>,
+) {
+  require translates(outcome, ranking, numbering, ranks),
+    is_step_for(step, precedence, ranking, numbering)
+  claim ways.is_stated(numbering.chains, step) == rules.is_stated(outcome, precedence)
+  claim ways.is_forward(ranks, step.before, step.after)
+    == puts_before(outcome.order, precedence.before, precedence.after)
+
+  spec chain = numbering.chains[step.chain]
+  spec list = outcome.lists[precedence.list]
+  prove numbering.lists[step.chain] == list
+  prove chain.has(step.before) == list.has(precedence.before)
+  prove chain.has(step.after) == list.has(precedence.after)
+}
+
+// Each precedence that a list states has a step.
+pub proof fn has_step<K: Key + Copy + Owned>(
+  outcome: Outcome<K>,
+  ranking: [Size],
+  numbering: Numbering<K>,
+  precedence: Precedence<K>,
+) {
+  require has_lists(outcome, ranking, numbering), rules.is_stated(outcome, precedence)
+  claim ranking.has(precedence.list)
+  claim numbering.keys.has(precedence.before) and numbering.keys.has(precedence.after)
+}
+
+pub proof fn way_translates<K: Key + Copy + Owned>(
+  outcome: Outcome<K>,
+  ranking: [Size],
+  numbering: Numbering<K>,
+  ranks: [Int],
+  lost: Step,
+  way: [Step],
+  circle: [Precedence<K>],
+) {
+  require translates(outcome, ranking, numbering, ranks), ways.is_stated(numbering.chains, lost)
+  require ways.is_way(numbering.chains, ranks, lost.chain, way, lost.after, lost.before)
+  require circle.size == way.size + 1, is_step_for(lost, circle[0], ranking, numbering)
+  require every i in 1..circle.size { is_step_for(way[i - 1], circle[i], ranking, numbering) }
+  claim rules.is_reason(outcome, circle[0], circle)
+
+  step_translates(outcome, ranking, numbering, ranks, lost, circle[0])
+  prove every i in 1..circle.size { rules.is_accepted(outcome, circle[i]) } by {
+    step_translates(outcome, ranking, numbering, ranks, way[i - 1], circle[i])
+  }
+
+  prove every i in 1..circle.size { circle[i - 1].after == circle[i].before }
+  prove rules.is_circle(circle, outcome.lists)
+}
+
+pub proof fn fairness_translates<K: Key + Copy + Owned>(
+  outcome: Outcome<K>,
+  ranking: [Size],
+  numbering: Numbering<K>,
+  ranks: [Int],
+) {
+  require translates(outcome, ranking, numbering, ranks)
+  require every chain in 0..numbering.chains.size {
+    ways.is_fair_to(numbering.chains, ranks, chain)
+  }
+
+  claim rules.is_fair(outcome)
+
+  prove every lost: Precedence<K> {
+    if rules.is_overruled(outcome, lost) {
+      any circle: [Precedence<K>] { rules.is_reason(outcome, lost, circle) }
+    }
+  } by {
+    has_step(outcome, ranking, numbering, lost)
+    spec step = Step {
+      chain: ranking.find(lost.list) else 0,
+      before: numbering.keys.find(lost.before) else 0,
+      after: numbering.keys.find(lost.after) else 0,
+    }
+
+    step_translates(outcome, ranking, numbering, ranks, step, lost)
+    prove ways.leads(numbering.chains, ranks, step.chain, step.after, step.before)
+    prove every way: [Step] {
+      if ways.is_way(numbering.chains, ranks, step.chain, way, step.after, step.before)
+          and way.size < ranks.size {
+        any circle: [Precedence<K>] { rules.is_reason(outcome, lost, circle) }
+      }
+    } by {
+      spec circle = [lost] + way.map(each => Precedence {
+        list: ranking[each.chain],
+        before: numbering.keys[each.before],
+        after: numbering.keys[each.after],
+      })
+
+      way_translates(outcome, ranking, numbering, ranks, step, way, circle)
+    }
+  }
+}
