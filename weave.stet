@@ -211,17 +211,44 @@ pub fn merge_by_trust<T: Copy, K: Key + Copy + Owned>(
   Ruling { order: items, ranking, numbering, amended, ranks, outcome: proof_only(outcome) }
 }
 
+// Says that the list states the precedence, and that `order` breaks it.
+pub spec fn Ruling.is_overruled(self, lost: Precedence<K>) -> Bool {
+  rules.is_overruled(@outcome, lost)
+}
+
 // Yields every precedence that `order` breaks, starting with those of the most trusted list.
 // They're found on demand, since a list of n keys that's backward has n * (n - 1) / 2 of them.
 pub fn Ruling.overruled(self) -> Overruled<T, K> {
+  claim every lost: Precedence<K> { result.is_pending(lost) == @is_overruled(lost) }
+
+  proof translating.losses_translate(@outcome, @ranking, @numbering, @ranks)
   Overruled { ruling: self, steps: BrokenSteps(@numbering.chains, @ranks) }
 }
 
 // Use it in a `for`, or call `list()`, `count()` or `first()`.
 pub type Overruled<T, K: Key + Copy + Owned> { ruling: read Ruling<T, K>, steps: BrokenSteps }
+  claim @steps.chains == @ruling.numbering.chains and @steps.ranks == @ruling.ranks
+
+// Says that the precedence is still to be yielded.
+pub spec fn Overruled.is_pending(self, lost: Precedence<K>) -> Bool {
+  translating.step_for(lost, @ruling.ranking, @ruling.numbering) is some(step)
+    and @steps.is_pending(step)
+}
 
 pub Overruled<T, K> is Iterator {
-  fn next(edit self) -> Precedence<K>? { @ruling.precedence(try @steps.next()) }
+  fn next(edit self) -> Precedence<K>? {
+    claim if result is some(lost) {
+      (old self).is_pending(lost)
+    } else {
+      every lost: Precedence<K> { not (old self).is_pending(lost) }
+    }
+
+    claim every lost: Precedence<K> {
+      @is_pending(lost) == ((old self).is_pending(lost) and result != lost)
+    }
+
+    @ruling.precedence(try @steps.next())
+  }
 }
 
 // Returns the circle that an overruled precedence would have closed, or none if it isn't one that
@@ -243,6 +270,9 @@ pub fn Ruling.explain(self, overruled: Precedence<K>) -> Contradiction<K>? {
 }
 
 fn Ruling.precedence(self, step: Step) -> Precedence<K> {
+  claim translating.is_step_for(step, result, @ranking, @numbering)
+  claim translating.step_for(result, @ranking, @numbering) == step
+
   keys = @numbering.keys
   Precedence { list: @ranking[step.chain], before: keys[step.before], after: keys[step.after] }
 }

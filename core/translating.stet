@@ -46,6 +46,21 @@ pub spec fn is_step_for<K: Key + Copy + Owned>(
     and numbering.keys.get(step.after) == precedence.after
 }
 
+pub spec fn step_for<K: Key + Copy + Owned>(
+  precedence: Precedence<K>,
+  ranking: [Size],
+  numbering: Numbering<K>,
+) -> Step? {
+  claim if result is some(step) { is_step_for(step, precedence, ranking, numbering) }
+
+  chain = try Size.of(try ranking.find(precedence.list))
+  Step {
+    chain,
+    before: try numbering.keys.find(precedence.before),
+    after: try numbering.keys.find(precedence.after),
+  }
+}
+
 pub proof fn order_translates<K: Key + Copy + Owned>(
   outcome: Outcome<K>,
   ranking: [Size],
@@ -93,8 +108,27 @@ pub proof fn step_translates<K: Key + Copy + Owned>(
   prove chain.has(step.after) == list.has(precedence.after)
 }
 
+pub proof fn losses_translate<K: Key + Copy + Owned>(
+  outcome: Outcome<K>,
+  ranking: [Size],
+  numbering: Numbering<K>,
+  ranks: [Int],
+) {
+  require translates(outcome, ranking, numbering, ranks), ranking.size <= 1 << 48
+  claim every lost: Precedence<K> {
+    rules.is_overruled(outcome, lost)
+      == (step_for(lost, ranking, numbering) is some(step)
+        and ways.is_broken(numbering.chains, ranks, step))
+  } by {
+    if rules.is_stated(outcome, lost) { has_step(outcome, ranking, numbering, lost) }
+    if step_for(lost, ranking, numbering) is some(step) {
+      step_translates(outcome, ranking, numbering, ranks, step, lost)
+    }
+  }
+}
+
 // Each precedence that a list states has a step.
-pub proof fn has_step<K: Key + Copy + Owned>(
+proof fn has_step<K: Key + Copy + Owned>(
   outcome: Outcome<K>,
   ranking: [Size],
   numbering: Numbering<K>,
@@ -147,28 +181,41 @@ pub proof fn fairness_translates<K: Key + Copy + Owned>(
       any circle: [Precedence<K>] { rules.is_reason(outcome, lost, circle) }
     }
   } by {
-    has_step(outcome, ranking, numbering, lost)
-    spec step = Step {
-      chain: ranking.find(lost.list) else 0,
-      before: numbering.keys.find(lost.before) else 0,
-      after: numbering.keys.find(lost.after) else 0,
+    losses_translate(outcome, ranking, numbering, ranks)
+    if step_for(lost, ranking, numbering) is some(step) {
+      prove ways.is_fair_to(numbering.chains, ranks, step.chain)
+      loss_has_reason(outcome, ranking, numbering, ranks, step, lost)
     }
+  }
+}
 
-    step_translates(outcome, ranking, numbering, ranks, step, lost)
-    prove ways.leads(numbering.chains, ranks, step.chain, step.after, step.before)
-    prove every way: [Step] {
-      if ways.is_way(numbering.chains, ranks, step.chain, way, step.after, step.before)
-          and way.size < ranks.size {
-        any circle: [Precedence<K>] { rules.is_reason(outcome, lost, circle) }
-      }
-    } by {
-      spec circle = [lost] + way.map(each => Precedence {
-        list: ranking[each.chain],
-        before: numbering.keys[each.before],
-        after: numbering.keys[each.after],
-      })
+proof fn loss_has_reason<K: Key + Copy + Owned>(
+  outcome: Outcome<K>,
+  ranking: [Size],
+  numbering: Numbering<K>,
+  ranks: [Int],
+  step: Step,
+  lost: Precedence<K>,
+) {
+  require translates(outcome, ranking, numbering, ranks),
+    is_step_for(step, lost, ranking, numbering)
+  require ways.is_stated(numbering.chains, step),
+    ways.leads(numbering.chains, ranks, step.chain, step.after, step.before)
+  claim any circle: [Precedence<K>] { rules.is_reason(outcome, lost, circle) }
 
-      way_translates(outcome, ranking, numbering, ranks, step, way, circle)
+  prove every way: [Step] {
+    if ways.is_way(numbering.chains, ranks, step.chain, way, step.after, step.before)
+        and way.size < ranks.size {
+      any circle: [Precedence<K>] { rules.is_reason(outcome, lost, circle) }
     }
+  } by {
+    spec circle = [lost] + way.map(each => Precedence {
+      list: ranking[each.chain],
+      before: numbering.keys[each.before],
+      after: numbering.keys[each.after],
+    })
+
+    prove every i in 1..circle.size { is_step_for(way[i - 1], circle[i], ranking, numbering) }
+    way_translates(outcome, ranking, numbering, ranks, step, way, circle)
   }
 }

@@ -76,6 +76,8 @@ fn expect_fair_ruling(lists: [List<Int>], trusts: [Int]) {
   expect model.has_each_key_once(order, lists)
 
   reported = ruling.overruled().list()
+  ranking = model.ranking(trusts)
+  expect reported.map(lost => ranking.find(lost.list) else -1).is_sorted()
   for i, list in lists {
     own = reported.filter(lost => lost.list == i).map(lost => (lost.before, lost.after))
     expect own.sorted() == model.broken(order, list).sorted()
