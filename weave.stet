@@ -255,18 +255,25 @@ pub Overruled<T, K> is Iterator {
 // was overruled. The circle starts with that precedence. Its other steps were all accepted, from
 // lists that are at least as trusted. Each call may read all of those lists.
 pub fn Ruling.explain(self, overruled: Precedence<K>) -> Contradiction<K>? {
+  claim (result is not none) == @is_overruled(overruled)
+  claim if result is some(reason) { rules.is_reason(@outcome, overruled, reason.circle) }
+
+  proof translating.losses_translate(@outcome, @ranking, @numbering, @ranks)
   chain = try @ranking.find(overruled.list)
   before = try @numbering.node_of(overruled.before)
   after = try @numbering.node_of(overruled.after)
   originals = @numbering.chains
-  if @ranks[before] < @ranks[after] or not explaining.has_before(originals[chain], before, after) {
+  if @ranks[before] < @ranks[after]
+      or explaining.positions_of(originals[chain], before, after) is none {
     return none
   }
 
-  first = Step { chain, before, after }
-  var steps: List<Step> = [first]
-  steps.append(explaining.way_back(first, originals, @amended, @ranks.size))
-  Contradiction { circle: steps.map(step => @precedence(step)) }
+  lost = Step { chain, before, after }
+  spans = explaining.way_back(lost, originals, @amended, @ranks.size)
+  way = fairness.checked_way(originals, @ranks, lost, spans) else panic("the reason is real")
+  circle = [@precedence(lost)] + way.map(step => @precedence(step))
+  proof translating.way_translates(@outcome, @ranking, @numbering, @ranks, lost, way, circle)
+  Contradiction { circle }
 }
 
 fn Ruling.precedence(self, step: Step) -> Precedence<K> {

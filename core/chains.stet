@@ -11,6 +11,9 @@ pub data Place { chain: Size, position: Size }
 // Says that a chain has one node somewhere before another.
 pub data Step { chain: Size, before: Node, after: Node }
 
+// A step, given by its two positions in the chain, so that it can be checked without a search.
+pub data Span { chain: Size, start: Size, end: Size }
+
 // Returns the places where each node appears, in the order of the chains.
 pub fn places_by_node(chains: [Chain], node_count: Size) -> List<List<Place>> {
   var places = List.filled(node_count, List<Place>())

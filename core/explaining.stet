@@ -1,11 +1,13 @@
 // Finds the accepted precedences that an overruled one would have closed a circle with.
 
-import ./chains { Chain, Node, Step, places_by_node }
+import ./chains { Chain, Node, Span, Step, places_by_node }
+import ./rules { puts_before }
 
 // Some nodes that are side by side in an amended chain, and in the same order in the original. Each
 // pair of them is an accepted precedence. An amended chain only departs from its original where
 // earlier chains force it to, so the stretches lead everywhere that the amended chains do.
-type Stretch { chain: Size, nodes: [Node] }
+// `positions` says where the original has each node.
+type Stretch { chain: Size, nodes: [Node], positions: List<Size> }
 
 // Returns accepted steps from the overruled step's `after` back to its `before`. They come from its
 // own chain and earlier ones.
@@ -14,13 +16,14 @@ pub fn way_back(
   originals: [Chain],
   amended: [Chain],
   node_count: Size,
-) -> List<Step> {
+) -> List<Span> {
   (start, goal) = (overruled.after, overruled.before)
 
   // A flat disagreement is the commonest reason, and the clearest.
-  if originals[..overruled.chain].find_where(chain => has_before(chain, start, goal))
-      is some(chain) {
-    return [Step { chain, before: start, after: goal }]
+  for chain, nodes in originals[..overruled.chain] {
+    if positions_of(nodes, start, goal) is some((first, last)) {
+      return [Span { chain, start: first, end: last }]
+    }
   }
 
   var stretches = List<Stretch>()
@@ -29,59 +32,69 @@ pub fn way_back(
   }
 
   arrivals = search(stretches, start, node_count)
-  var steps = List<Step>(), node = goal
+  var spans = List<Span>(), node = goal
   while node != start {
-    step = arrivals[node] else panic("an overruled precedence closes a circle")
-    if edit steps.last() is some(later) and later.chain == step.chain {
-      later.before = step.before
+    span = arrivals[node] else panic("an overruled precedence closes a circle")
+    if edit spans.last() is some(later) and later.chain == span.chain {
+      later.start = span.start
     } else {
-      steps.push(step)
+      spans.push(span)
     }
 
-    node = step.before
+    node = originals[span.chain][span.start]
   }
 
-  steps.reversed()
+  spans.reversed()
 }
 
-pub fn has_before(chain: [Node], before: Node, after: Node) -> Bool {
-  chain.find(before) is some(position) and chain[position + 1..].has(after)
+// Returns where the chain has the two nodes, if it has them in that order.
+pub fn positions_of(chain: [Node], before: Node, after: Node) -> (Size, Size)? {
+  claim (result is not none) == puts_before(chain, before, after)
+
+  (start, end) = (try chain.find(before), try chain.find(after))
+  if start < end { (start, end) } else { none }
 }
 
 fn stretches_of(chain: Size, original: [Node], amended: [Node]) -> List<Stretch> {
   from amended
 
-  var positions = Map<Node, Int>()
+  var positions = Map<Node, Size>()
   for position, node in original { positions[node] = position }
   sources = amended.map(node => positions.get(node) else panic("amending keeps a chain's nodes"))
 
   var stretches = List<Stretch>(), start = 0
   for end in 1..=amended.size {
     if end < amended.size and sources[end - 1] < sources[end] { continue }
-    stretches.push(Stretch { chain, nodes: amended[start..end] })
+    stretches.push(Stretch { chain, nodes: amended[start..end], positions: sources[start..end] })
     start = end
   }
 
   stretches
 }
 
-// Searches breadth first, where one step can go any distance along a stretch. Returns the step that
+// Searches breadth first, where one step can go any distance along a stretch. Returns the span that
 // first reached each node.
-fn search(stretches: [Stretch], start: Node, node_count: Size) -> List<Step?> {
+fn search(stretches: [Stretch], start: Node, node_count: Size) -> List<Span?> {
   places = places_by_node(stretches.map(stretch => copy stretch.nodes), node_count)
 
   // Each stretch has been reached from this position on.
   var reached_from = stretches.map(stretch => stretch.nodes.size)
-  var arrivals: List<Step?> = List.filled(node_count, none), queue = Deque<Node>()
+  var arrivals: List<Span?> = List.filled(node_count, none), queue = Deque<Node>()
 
   queue.push_back(start)
   while queue.pop_front() is some(before) {
     for place in places[before] {
       stretch = stretches[place.chain]
       if reached_from[place.chain] <= place.position { continue }
-      for after in stretch.nodes[place.position + 1..reached_from[place.chain]] {
+      for at in place.position + 1..reached_from[place.chain] {
+        after = stretch.nodes[at]
         if arrivals[after] is not none { continue }
-        arrivals[after] = Step { chain: stretch.chain, before, after }
+        arrivals[after] = Span {
+          chain: stretch.chain,
+          start: stretch.positions[place.position],
+          end: stretch.positions[at],
+        }
+
         queue.push_back(after)
       }
 

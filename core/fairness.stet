@@ -5,8 +5,8 @@
 // only tries those that are side by side. If accepted precedences lead from each to the next, they
 // lead from any of them to any later one.
 
-import ./chains { Chain, Node, Step, find_shared }
-import ./ways { is_fair_to, is_forward, is_ranked, leads }
+import ./chains { Chain, Node, Span, Step, find_shared }
+import ./ways { is_fair_to, is_forward, is_ranked, is_way, leads }
 
 // The most trusted chain comes first. `components` only narrows the searches, so if it's wrong, a
 // fair order may be refused, but an unfair one still can't pass.
@@ -48,6 +48,32 @@ pub fn is_fair(chains: [Chain], ranks: [Int], components: [u32]) -> Bool {
   }
 
   true
+}
+
+// Returns the spans as steps, if they're accepted precedences that close a circle with `lost`.
+pub fn checked_way(chains: [Chain], ranks: [Int], lost: Step, spans: [Span]) -> List<Step>? {
+  proved require is_ranked(chains, ranks)
+  claim if result is some(way) {
+    is_way(chains, ranks, lost.chain, way, lost.after, lost.before)
+  }
+
+  var way = List<Step>(), reached = lost.after
+  for span in spans {
+    invariant if way.is_empty() {
+      reached == lost.after
+    } else {
+      is_way(chains, ranks, lost.chain, way, lost.after, reached)
+    }
+
+    if span.chain > lost.chain or span.start >= span.end { return none }
+    nodes = try chains.get(span.chain)
+    (before, after) = (try nodes.get(span.start), try nodes.get(span.end))
+    if before != reached or ranks[before] >= ranks[after] { return none }
+    way.push(Step { chain: span.chain, before, after })
+    reached = after
+  }
+
+  if way.is_empty() or reached != lost.before { none } else { way }
 }
 
 // Pairs of nodes that accepted precedences are known to lead between.

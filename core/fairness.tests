@@ -31,3 +31,25 @@ test "the check agrees with the model on every three chains of four nodes" {
     }
   }
 }
+
+// In the order 0, 1, 2, chain 3 loses "2 before 0".
+fn is_reason(spans: [(Size, Size, Size)]) -> Bool {
+  chains: List<Chain> = [[0, 1], [1, 2], [1, 0], [2, 0], [0, 2]]
+  lost = Step { chain: 3, before: 2, after: 0 }
+  checked_way(chains, [0, 1, 2], lost, spans.map(((chain, start, end)) => Span {
+    chain,
+    start,
+    end,
+  })) is not none
+}
+
+test "a reason that's empty, open, made up, overruled or less trusted is caught" {
+  expect is_reason([(0, 0, 1), (1, 0, 1)])
+  expect not is_reason([])
+  expect not is_reason([(0, 0, 1)])
+  expect not is_reason([(1, 0, 1)])
+  expect not is_reason([(3, 1, 0)])
+  expect not is_reason([(0, 0, 2)])
+  expect not is_reason([(0, 0, 1), (2, 0, 1), (0, 0, 1), (1, 0, 1)])
+  expect not is_reason([(4, 0, 1)])
+}

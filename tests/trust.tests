@@ -99,6 +99,11 @@ fn expect_fair_ruling(lists: [List<Int>], trusts: [Int]) {
   for lost in reported {
     circle = (ruling.explain(lost) else panic("every overruled precedence has a reason")).circle
     expect circle[0] == lost and circle.last()?.after == lost.before
+    winners = ranking[..ranking.find(lost.list) else panic("every list is ranked")]
+    if winners.any(list => model.has_before(lists[list], lost.after, lost.before)) {
+      expect circle.size == 2
+    }
+
     for i in 1..circle.size {
       step = circle[i]
       expect step.before == circle[i - 1].after and trusts[step.list] >= trusts[lost.list]
