@@ -1,0 +1,113 @@
+// Judges rulings on forty sheets by the spec's words, without relying on the package's own checks.
+
+import random
+import weave { Precedence, Source }
+
+// As many as an Excel sheet can have.
+const most_columns = 16_384
+
+// Each sheet has `percent` of the columns. Some trusts are equal, and they're in no order.
+fn sheets(column_count: Int, percent: Int, moves: Int, edit rng: random.Rng) -> List<Source<Int>> {
+  var sources = List<Source<Int>>()
+  for _ in 0..40 {
+    var items = List.filled_by(column_count, column => column)
+    items.retain(_ => rng.below(100) < percent)
+    for _ in 0..moves {
+      column = items.remove(rng.below(items.size))
+      items.insert(rng.below(items.size + 1), column)
+    }
+
+    sources.push(Source { items, trust: rng.below(10) })
+  }
+
+  sources
+}
+
+fn ranking(sources: [Source<Int>]) -> List<Size> {
+  lists: List<Size> = List.filled_by(sources.size, list => list)
+  lists.sorted_by(list => (-sources[list].trust, list))
+}
+
+fn positions(columns: [Int]) -> Map<Int, Int> {
+  Map.of_pairs(List.filled_by(columns.size, at => (columns[at], at)))
+}
+
+// Tries every pair of every sheet, against a table of all that the accepted precedences imply.
+fn judge_every_pair(sources: [Source<Int>]) {
+  ruling = weave.merge_by_trust(sources, column => column)
+  ranks = positions(ruling.order)
+  var leads = List.filled(ranks.size, List.filled(ranks.size, false))
+  var broken = List<Precedence<Int>>()
+  for list in ranking(sources) {
+    (items, first) = (sources[list].items, broken.size)
+    for i, before in items {
+      for after in items[i + 1..] {
+        if ranks[before] < ranks[after] {
+          leads[ranks[before]][ranks[after]] = true
+        } else {
+          broken.push(Precedence { list, before, after })
+        }
+      }
+    }
+
+    for middle in 0..ranks.size {
+      for start in 0..middle {
+        if not leads[start][middle] { continue }
+        for goal in middle + 1..ranks.size {
+          if leads[middle][goal] { leads[start][goal] = true }
+        }
+      }
+    }
+
+    for lost in broken[first..] {
+      if not leads[ranks[lost.after]][ranks[lost.before]] { panic("{lost} closes no circle") }
+    }
+  }
+
+  report = ruling.overruled().list()
+  if broken.is_empty() { panic("these sheets were meant to disagree") }
+  if report.size != broken.size or Set.of(report) != Set.of(broken) { panic("the report is wrong") }
+}
+
+// Full sheets have billions of pairs, so this picks a few of each sheet's reversed ones.
+fn judge_some_pairs(sources: [Source<Int>], edit rng: random.Rng) {
+  ruling = weave.merge_by_trust(sources, column => column)
+  ranks = positions(ruling.order)
+  places = sources.map(source => positions(source.items))
+  lists = ranking(sources)
+  for place, list in lists {
+    items = sources[list].items
+    reversals =
+      List.filled_by(items.size - 1, at => at).filter(at => ranks[items[at]] > ranks[items[at + 1]])
+    if reversals.is_empty() != (place == 0) {
+      panic("all but the most trusted sheet should lose something")
+    }
+
+    for _ in 0..3 {
+      at = rng.choice(reversals) else break
+      lost = Precedence { list, before: items[at], after: items[at + 1] }
+      circle = (ruling.explain(lost) else panic("{lost} has no reason")).circle
+      var reached = lost.after
+      for step in circle[1..] {
+        is_accepted = lists[..=place].has(step.list)
+          and places[step.list][step.before] < places[step.list][step.after]
+          and ranks[step.before] < ranks[step.after]
+        if step.before != reached or not is_accepted { panic("{step} is no reason for {lost}") }
+        reached = step.after
+      }
+
+      if circle[0] != lost or reached != lost.before { panic("{lost} closes no circle") }
+    }
+  }
+}
+
+fn main() {
+  var rng = random.new(1)
+  for percent in [10, 50, 90] {
+    for moves in [1, 5, 200] { judge_every_pair(sheets(200, percent, moves, edit rng)) }
+  }
+
+  for (percent, moves) in [(90, 5), (10, 50), (90, 5_000)] {
+    judge_some_pairs(sheets(most_columns, percent, moves, edit rng), edit rng)
+  }
+}
