@@ -101,6 +101,8 @@ pub fn merge<T: Copy, K: Key + Copy + Owned>(lists: [List<T>], key: pure fn(T) -
 }
 
 fn keys_of<T, K: Owned>(lists: [List<T>], key: pure fn(T) -> K) -> List<List<K>> {
+  claim result == lists.map(list => list.map(key))
+
   lists.map(list => list.map(key))
 }
 

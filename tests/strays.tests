@@ -111,8 +111,10 @@ test "two strays keep their own neighbors when the key between them moves away" 
 
 test "a stray that has lost both neighbors doesn't take another's place" {
   expect settled(["badc", "abxcd", "ay", "zd"]) == "bayxzdc"
+  expect settled(["badc", "abxcd", "apq", "rsd"]) == "bapqxrsdc"
 }
 
 test "strays that a ruling brought together don't count as a row" {
   expect settled(["bac", "bac", "apq", "axby"]) == "baxypqc"
+  expect settled(["bamc", "bamc", "pqc", "axwbyc"]) == "baxwmpqyc"
 }
