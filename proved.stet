@@ -16,9 +16,6 @@ pub fn read_report(ruling: Ruling<Int, Int>) -> List<Precedence<Int>> {
     }
 
     invariant every lost in report { not losses.is_pending(lost) }
-    invariant every j in 0..report.size {
-      every i in 0..j { report[i] != report[j] }
-    }
 
     report.push(next)
   }

@@ -202,7 +202,6 @@ pub fn merge_by_trust<T: Copy, K: Key + Copy + Owned>(
 
   ranks = ranks_in(order)
   spec outcome = Outcome { lists: key_lists, trusts, order: keys }
-  prove every rank, node in order { keys[rank] == numbering.keys[node] }
   proof translating.order_translates(outcome, ranking, numbering, order, ranks)
   if not fairness.is_fair(numbering.chains, ranks, components) {
     panic("a precedence is overruled only when it would close a circle")

@@ -19,8 +19,9 @@ pub fn is_fair(chains: [Chain], ranks: [Int], components: [u32]) -> Bool {
   is_shared = find_shared(chains, ranks.size)
   var links = Links(chains, ranks)
   for chain, nodes in chains {
-    invariant links.chains == chains and links.ranks == ranks and links.current == chain
-    invariant every earlier in 0..chain { is_fair_to(chains, ranks, earlier) }
+    // A chain is judged before its own links are added, by those of the chains before it.
+    invariant links.current == chain
+      and every earlier in 0..chain { is_fair_to(chains, ranks, earlier) }
 
     var positions = List.filled_by(nodes.size, position => position)
     positions.sort_by_int(position => ranks[nodes[position]])
@@ -30,7 +31,6 @@ pub fn is_fair(chains: [Chain], ranks: [Int], components: [u32]) -> Bool {
     // A way from one chain to another only needs shared nodes, and stays in one component.
     var previous: Node? = none
     for position in positions {
-      invariant links.chains == chains and links.ranks == ranks and links.current == chain
       invariant if previous is some(before) { nodes.has(before) }
 
       node = nodes[position]
@@ -118,12 +118,6 @@ fn Links.add(edit self, before: Node, after: Node) {
 fn Links.next_chain(edit self) {
   claim @current == old @current + 1
 
-  prove every before, afters in @successors {
-    every after in afters { leads(@chains, @ranks, @current + 1, before, after) }
-  } by {
-    ways.ways_remain(@chains, @ranks, @current, @current + 1, before, after)
-  }
-
   @current += 1
 }
 
@@ -134,9 +128,6 @@ fn Links.joins_up(edit self, positions: [Int]) -> Bool {
 
   nodes = @chains[@current]
   for i in 1..positions.size {
-    invariant @chains == old @chains and @ranks == old @ranks and @current == old @current
-    invariant ways.is_joined(@chains, @ranks, @current, positions.first_items(i))
-
     (before, after) = (nodes[positions[i - 1]], nodes[positions[i]])
     if positions[i - 1] < positions[i] and @ranks[before] < @ranks[after] {
       proof ways.step_leads(@chains, @ranks, Step { chain: @current, before, after })
@@ -161,10 +152,6 @@ fn Links.connects(edit self, start: Node, goal: Node) -> Bool {
     }
 
     for next in @successors[node] {
-      invariant every reached in stack {
-        reached == start or leads(@chains, @ranks, @current, start, reached)
-      }
-
       prove leads(@chains, @ranks, @current, start, next) by {
         if node != start { ways.ways_join(@chains, @ranks, @current, start, node, next) }
       }

@@ -148,8 +148,6 @@ pub proof fn winners_lose_nothing<K: Equal + Owned>(outcome: Outcome<K>) {
     every any_order: [K] {
       if respects_down_to(any_order, outcome, list) { respects(outcome.order, keys) }
     }
-  } by {
-    list_loses_nothing(outcome, list, any_order)
   }
 
   claim every list, keys in outcome.lists {

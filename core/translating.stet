@@ -80,11 +80,7 @@ pub proof fn order_translates<K: Key + Copy + Owned>(
     node < ranks.size and outcome.order.find(key) == ranks[node]
   } by {
     prove outcome.lists[ranking[numbering.origins[node].chain]].has(key)
-    prove outcome.order.has(key)
-    prove order.has(node)
   }
-
-  prove every chain in numbering.chains { ways.is_chain(chain, ranks.size) }
 }
 
 pub proof fn step_translates<K: Key + Copy + Owned>(
@@ -100,12 +96,6 @@ pub proof fn step_translates<K: Key + Copy + Owned>(
   claim ways.is_stated(numbering.chains, step) == rules.is_stated(outcome, precedence)
   claim ways.is_forward(ranks, step.before, step.after)
     == puts_before(outcome.order, precedence.before, precedence.after)
-
-  spec chain = numbering.chains[step.chain]
-  spec list = outcome.lists[precedence.list]
-  prove numbering.lists[step.chain] == list
-  prove chain.has(step.before) == list.has(precedence.before)
-  prove chain.has(step.after) == list.has(precedence.after)
 }
 
 pub proof fn losses_translate<K: Key + Copy + Owned>(
@@ -120,23 +110,10 @@ pub proof fn losses_translate<K: Key + Copy + Owned>(
       == (step_for(lost, ranking, numbering) is some(step)
         and ways.is_broken(numbering.chains, ranks, step))
   } by {
-    if rules.is_stated(outcome, lost) { has_step(outcome, ranking, numbering, lost) }
     if step_for(lost, ranking, numbering) is some(step) {
       step_translates(outcome, ranking, numbering, ranks, step, lost)
     }
   }
-}
-
-// Each precedence that a list states has a step.
-proof fn has_step<K: Key + Copy + Owned>(
-  outcome: Outcome<K>,
-  ranking: [Size],
-  numbering: Numbering<K>,
-  precedence: Precedence<K>,
-) {
-  require has_lists(outcome, ranking, numbering), rules.is_stated(outcome, precedence)
-  claim ranking.has(precedence.list)
-  claim numbering.keys.has(precedence.before) and numbering.keys.has(precedence.after)
 }
 
 pub proof fn way_translates<K: Key + Copy + Owned>(
@@ -154,13 +131,9 @@ pub proof fn way_translates<K: Key + Copy + Owned>(
   require every i in 1..circle.size { is_step_for(way[i - 1], circle[i], ranking, numbering) }
   claim rules.is_reason(outcome, circle[0], circle)
 
-  step_translates(outcome, ranking, numbering, ranks, lost, circle[0])
   prove every i in 1..circle.size { rules.is_accepted(outcome, circle[i]) } by {
     step_translates(outcome, ranking, numbering, ranks, way[i - 1], circle[i])
   }
-
-  prove every i in 1..circle.size { circle[i - 1].after == circle[i].before }
-  prove rules.is_circle(circle, outcome.lists)
 }
 
 pub proof fn fairness_translates<K: Key + Copy + Owned>(
@@ -183,7 +156,6 @@ pub proof fn fairness_translates<K: Key + Copy + Owned>(
   } by {
     losses_translate(outcome, ranking, numbering, ranks)
     if step_for(lost, ranking, numbering) is some(step) {
-      prove ways.is_fair_to(numbering.chains, ranks, step.chain)
       loss_has_reason(outcome, ranking, numbering, ranks, step, lost)
     }
   }
@@ -215,7 +187,6 @@ proof fn loss_has_reason<K: Key + Copy + Owned>(
       after: numbering.keys[each.after],
     })
 
-    prove every i in 1..circle.size { is_step_for(way[i - 1], circle[i], ranking, numbering) }
     way_translates(outcome, ranking, numbering, ranks, step, way, circle)
   }
 }

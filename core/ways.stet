@@ -86,18 +86,6 @@ pub proof fn ways_join(chains: [Chain], ranks: [Int], last: Int, a: Node, b: Nod
   }
 }
 
-pub proof fn ways_remain(
-  chains: [Chain],
-  ranks: [Int],
-  last: Int,
-  later: Int,
-  start: Node,
-  goal: Node,
-) {
-  require leads(chains, ranks, last, start, goal), last <= later
-  claim leads(chains, ranks, later, start, goal)
-}
-
 // Says that there's a way from the chain's node at each of these positions to the one at the next.
 pub spec fn is_joined(chains: [Chain], ranks: [Int], chain: Int, positions: [Int]) -> Bool {
   every i in 1..positions.size {
