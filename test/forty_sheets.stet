@@ -101,6 +101,24 @@ fn judge_some_pairs(sources: [Source<Int>], edit rng: random.Rng) {
   }
 }
 
+// The sheets disagree, so `merge` has to refuse them, and say why.
+fn judge_refusal(sources: [Source<Int>]) {
+  _ = weave.merge(sources.map(source => source.items), column => column) catch contradiction {
+    circle = contradiction.circle
+    for i, step in circle {
+      places = positions(sources[step.list].items)
+      if places[step.before] >= places[step.after]
+          or step.after != circle[(i + 1) % circle.size].before {
+        panic("{step} isn't part of a circle")
+      }
+    }
+
+    return
+  }
+
+  panic("sheets that disagree were merged")
+}
+
 fn main() {
   var rng = random.new(1)
   for percent in [10, 50, 90] {
@@ -108,6 +126,8 @@ fn main() {
   }
 
   for (percent, moves) in [(90, 5), (10, 50), (90, 5_000)] {
-    judge_some_pairs(sheets(most_columns, percent, moves, edit rng), edit rng)
+    sources = sheets(most_columns, percent, moves, edit rng)
+    judge_some_pairs(sources, edit rng)
+    judge_refusal(sources)
   }
 }
