@@ -55,25 +55,38 @@ A `Precedence { list, before, after }` says that a list, numbered from 0, has on
 ## How the order is chosen
 - An item that's in only one list goes directly after its neighbor there, or directly before its other neighbor if that place is taken. Several such items in a row stay together.
 - A shared item is followed by the one that follows it in the most lists, among those that can come next. Other ties go to the earlier or more trusted list.
+- After a contradiction, those two rules go by the lists as the ruling rearranged them. NOTES.md has the details.
 - If a list repeats a key, only its first place there counts.
 - The item that stands for a key is the first that has it, in the earliest or most trusted list.
 
 ## Speed
-Forty sheets of about 15,000 columns each take 0.1 s in `merge` and 0.2 s in `merge_by_trust`, whether they agree or are shuffled. bench/main.stet measures these and larger inputs.
+Forty sheets of about 15,000 columns each take 0.1 to 0.2 s in either merge, whether they agree or are shuffled. bench/main.stet measures these and larger inputs.
 
 For each list that disagrees with those before it, `merge_by_trust` may go through all the keys that the disagreement involves. That matters only if thousands of lists are tangled together: 10,000 random pairs take 0.3 s, and 100,000 take a minute.
 
 ## What's proved, checked and tested
-These rules are checked on every call. It's proved that no answer that breaks one gets past the checks, so a bug in the search would cause a panic and not a wrong answer:
+A list *outranks* another if it's more trusted, or equally trusted and earlier. The *accepted* precedences are those that the order respects.
+
+**Checked on every call.** The searches aren't proved, but their answers are checked, and it's proved that none that breaks one of these rules gets past. So a bug in a search would cause a panic, and not a wrong answer.
 - Both merges return every distinct key exactly once, and no other.
 - If some order respects all the lists, both return one that does.
 - When `merge` fails, each step of its circle is in the list that it names, the steps join up, and no order respects all the lists.
+- A precedence is overruled only when it would close a circle with accepted ones, from its own list or from those that outrank it.
+- So a list loses nothing if some order respects both it and all that outrank it. The list that outranks all others never loses anything.
+- A circle from `explain` starts with the overruled precedence and joins up. Its other steps are all accepted, and come from the same list or from those that outrank it.
 
-The package's own proofs use Int for items and keys. The same checks run for every type.
+**Proved of the code itself,** for calls that return:
+- The item that stands for a key is the first that has it, in the earliest list for `merge`, and in the list that outranks the others with that key for `merge_by_trust`.
+- Read to its end, `overruled` yields every precedence that the order breaks, each once, and no other.
+- `explain` returns none exactly when the precedence wasn't overruled.
 
-The rest is only tested, against a plain model of the rules. The tests try generated lists, and every way to make three lists from three keys (from four, for `merge_by_trust`):
-- The checks never panic.
-- A precedence is overruled only when it would close a circle with those accepted from equally or more trusted lists.
-- `overruled` lists exactly the precedences that the order breaks, and `explain` gives a real circle for each.
+**Where the proofs stop.** They don't show that a call ends, or that it never panics. They cover Int items and keys with any key function, and the types that the demo and the benchmark use. Other types run the same code and the same checks. core/rules.stet defines the words that the claims use.
 
-On generated lists that agree, it's tested that no other order puts more single-list items beside a neighbor, and that items which always come as a pair aren't parted. Where such items go after a contradiction, and which item stands for a key, are tested by examples.
+**Only tested,** against plain models of the rules:
+- No check refuses an answer. This is tried on generated lists, on every three lists of three keys (four, for `merge_by_trust`), and on forty sheets of up to 15,000 columns. test/forty_sheets.stet also judges such rulings for itself: every pair in sheets of up to 200 columns, and a sample in full ones.
+- On generated lists that agree, no other order puts more single-list items beside a neighbor, and items that always come as a pair aren't parted.
+- After a contradiction, a single-list item is beside a neighbor if the rule on overruling allows that, unless another needs one of those places. A row of them isn't parted. Which neighbor it keeps is tried on every two orders of five keys, and who wins a contested place only by examples.
+- On generated lists, a shared item is followed by its most usual follower, and a list that shares no key stays in one piece.
+- The report starts with the most trusted list, a flat disagreement is explained in two steps, and `merge`'s circle has at most one step from each list.
+
+The tests also run the example and the demo above, and compare what they print with this page.

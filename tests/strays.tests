@@ -118,3 +118,7 @@ test "strays that a ruling brought together don't count as a row" {
   expect settled(["bac", "bac", "apq", "axby"]) == "baxypqc"
   expect settled(["bamc", "bamc", "pqc", "axwbyc"]) == "baxwmpqyc"
 }
+
+test "a stray keeps to the side that it chose, even if it has to queue there" {
+  expect settled(["baz", "axb"]) == "bazx"
+}
