@@ -11,8 +11,7 @@ import ./ways { is_fair_to, is_forward, is_ranked, is_way, leads }
 // The most trusted chain comes first. `components` only narrows the searches, so if it's wrong, a
 // fair order may be refused, but an unfair one still can't pass.
 pub fn is_fair(chains: [Chain], ranks: [Int], components: [u32]) -> Bool {
-  proved require is_ranked(chains, ranks)
-  claim if result {
+  claim if result and is_ranked(chains, ranks) {
     every chain in 0..chains.size { is_fair_to(chains, ranks, chain) }
   }
 
@@ -21,12 +20,16 @@ pub fn is_fair(chains: [Chain], ranks: [Int], components: [u32]) -> Bool {
   for chain, nodes in chains {
     // A chain is judged before its own links are added, by those of the chains before it.
     invariant links.current == chain
-      and every earlier in 0..chain { is_fair_to(chains, ranks, earlier) }
+    invariant if is_ranked(chains, ranks) {
+      every earlier in 0..chain { is_fair_to(chains, ranks, earlier) }
+    }
 
     var positions = List.filled_by(nodes.size, position => position)
     positions.sort_by_int(position => ranks[nodes[position]])
     if not links.joins_up(positions) { return false }
-    proof ways.joined_chain_is_fair(chains, ranks, chain, positions)
+    proof {
+      if is_ranked(chains, ranks) { ways.joined_chain_is_fair(chains, ranks, chain, positions) }
+    }
 
     // A way from one chain to another only needs shared nodes, and stays in one component.
     var previous: Node? = none
@@ -52,8 +55,7 @@ pub fn is_fair(chains: [Chain], ranks: [Int], components: [u32]) -> Bool {
 
 // Returns the spans as steps, if they're accepted precedences that close a circle with `lost`.
 pub fn checked_way(chains: [Chain], ranks: [Int], lost: Step, spans: [Span]) -> List<Step>? {
-  proved require is_ranked(chains, ranks)
-  claim if result is some(way) {
+  claim if result is some(way) and is_ranked(chains, ranks) {
     is_way(chains, ranks, lost.chain, way, lost.after, lost.before)
   }
 
@@ -61,7 +63,7 @@ pub fn checked_way(chains: [Chain], ranks: [Int], lost: Step, spans: [Span]) -> 
   for span in spans {
     invariant if way.is_empty() {
       reached == lost.after
-    } else {
+    } else if is_ranked(chains, ranks) {
       is_way(chains, ranks, lost.chain, way, lost.after, reached)
     }
 
@@ -88,14 +90,13 @@ type Links {
   visits: List<Int>,
   search_count: Int,
 }
-  claim is_ranked(@chains, @ranks)
-  claim every before, afters in @successors {
-    every after in afters { leads(@chains, @ranks, @current, before, after) }
+  claim if is_ranked(@chains, @ranks) {
+    every before, afters in @successors {
+      every after in afters { leads(@chains, @ranks, @current, before, after) }
+    }
   }
 
 fn Links.new(chains: [Chain], ranks: [Int]) -> Links {
-  proved require is_ranked(chains, ranks)
-
   Links {
     chains,
     ranks,
@@ -108,7 +109,7 @@ fn Links.new(chains: [Chain], ranks: [Int]) -> Links {
 }
 
 fn Links.add(edit self, before: Node, after: Node) {
-  proved require leads(@chains, @ranks, @current, before, after)
+  proved require if is_ranked(@chains, @ranks) { leads(@chains, @ranks, @current, before, after) }
 
   if @pairs.has((before, after)) { return }
   @pairs.add((before, after))
@@ -124,7 +125,9 @@ fn Links.next_chain(edit self) {
 // Says whether accepted precedences lead through the current chain's nodes in the given order.
 fn Links.joins_up(edit self, positions: [Int]) -> Bool {
   proved require @current < @chains.size
-  claim if result { ways.is_joined(@chains, @ranks, @current, positions) }
+  claim if result and is_ranked(@chains, @ranks) {
+    ways.is_joined(@chains, @ranks, @current, positions)
+  }
 
   nodes = @chains[@current]
   for i in 1..positions.size {
@@ -142,17 +145,19 @@ fn Links.joins_up(edit self, positions: [Int]) -> Bool {
 // Only visits nodes that the order has between the two. So a chain's searches never overlap, and
 // together they visit each node at most once.
 fn Links.connects(edit self, start: Node, goal: Node) -> Bool {
-  claim if result { leads(@chains, @ranks, @current, start, goal) }
+  claim if result and is_ranked(@chains, @ranks) { leads(@chains, @ranks, @current, start, goal) }
 
   @search_count += 1
   var stack: List<Node> = [start]
   while stack.pop() is some(node) {
-    invariant every reached in stack {
-      reached == start or leads(@chains, @ranks, @current, start, reached)
+    invariant if is_ranked(@chains, @ranks) {
+      every reached in stack {
+        reached == start or leads(@chains, @ranks, @current, start, reached)
+      }
     }
 
     for next in @successors[node] {
-      prove leads(@chains, @ranks, @current, start, next) by {
+      prove if is_ranked(@chains, @ranks) { leads(@chains, @ranks, @current, start, next) } by {
         if node != start { ways.ways_join(@chains, @ranks, @current, start, node, next) }
       }
 

@@ -13,8 +13,9 @@ pub type BrokenSteps {
   seen: List<Node>,
   moving: Size,
 }
-  claim is_ranked(@chains, @ranks)
-  claim is_sorting(@chains.get(@chain) else [], @ranks, @seen, @moving)
+  claim if is_ranked(@chains, @ranks) {
+    is_sorting(@chains.get(@chain) else [], @ranks, @seen, @moving)
+  }
 
 // Says that `seen` is the start of `nodes`, partway through the insertion of its last one.
 spec fn is_sorting(nodes: [Node], ranks: [Int], seen: [Node], moving: Int) -> Bool {
@@ -45,7 +46,6 @@ pub spec fn BrokenSteps.is_pending(self, step: Step) -> Bool {
 
 // `ranks` has each node's position in the order.
 pub fn BrokenSteps.new(chains: [Chain], ranks: [Int]) -> BrokenSteps {
-  proved require is_ranked(chains, ranks)
   claim result.chains == chains and result.ranks == ranks
   claim every step: Step { result.is_pending(step) == is_broken(chains, ranks, step) }
 
@@ -54,19 +54,25 @@ pub fn BrokenSteps.new(chains: [Chain], ranks: [Int]) -> BrokenSteps {
 
 pub fn BrokenSteps.next(edit self) -> Step? {
   claim @chains == old @chains and @ranks == old @ranks
-  claim if result is some(step) {
-    (old self).is_pending(step)
-  } else {
-    every step: Step { not (old self).is_pending(step) }
+  claim if is_ranked(@chains, @ranks) {
+    if result is some(step) {
+      (old self).is_pending(step)
+    } else {
+      every step: Step { not (old self).is_pending(step) }
+    }
   }
 
-  claim every step: Step {
-    @is_pending(step) == ((old self).is_pending(step) and result != step)
+  claim if is_ranked(@chains, @ranks) {
+    every step: Step {
+      @is_pending(step) == ((old self).is_pending(step) and result != step)
+    }
   }
 
   while @moving == 0 or @ranks[@seen[@moving - 1]] < @ranks[@seen[@moving]] {
-    invariant is_sorting(@chains.get(@chain) else [], @ranks, @seen, @moving)
-    invariant every step: Step { @is_pending(step) == (old self).is_pending(step) }
+    invariant if is_ranked(@chains, @ranks) {
+      is_sorting(@chains.get(@chain) else [], @ranks, @seen, @moving)
+        and every step: Step { @is_pending(step) == (old self).is_pending(step) }
+    }
 
     nodes = try @chains.get(@chain)
     if nodes.get(@seen.size) is some(node) {

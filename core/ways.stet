@@ -55,7 +55,8 @@ pub spec fn is_fair_to(chains: [Chain], ranks: [Int], chain: Int) -> Bool {
   }
 }
 
-// Says that each chain's nodes are all different, and have a place in the order.
+// Says that each chain's nodes are all different, and have a place in the order. Claims have this
+// as a condition, since every user's release would have to prove a pub function's `proved require`.
 pub spec fn is_ranked(chains: [Chain], ranks: [Int]) -> Bool {
   (every rank in ranks { 0 <= rank < ranks.size })
     and (every chain in chains { is_chain(chain, ranks.size) })
@@ -66,10 +67,11 @@ pub spec fn is_chain(chain: [Node], node_count: Int) -> Bool {
 }
 
 pub proof fn step_leads(chains: [Chain], ranks: [Int], step: Step) {
-  require is_kept(chains, ranks, step)
-  claim leads(chains, ranks, step.chain, step.before, step.after)
-
-  prove is_way(chains, ranks, step.chain, [step], step.before, step.after)
+  claim if is_kept(chains, ranks, step) {
+    leads(chains, ranks, step.chain, step.before, step.after)
+  } by {
+    prove is_way(chains, ranks, step.chain, [step], step.before, step.after)
+  }
 }
 
 pub proof fn ways_join(chains: [Chain], ranks: [Int], last: Int, a: Node, b: Node, c: Node) {
