@@ -119,6 +119,10 @@ test "strays that a ruling brought together don't count as a row" {
   expect settled(["bamc", "bamc", "pqc", "axwbyc"]) == "baxwmpqyc"
 }
 
-test "a stray keeps to the side that it chose, even if it has to queue there" {
-  expect settled(["baz", "axb"]) == "bazx"
+test "a stray whose neighbors are parted takes the other one when the first is taken" {
+  expect settled(["baz", "axb"]) == "xbaz"
+}
+
+test "a stray whose neighbors are parted moves over for one that has only a single neighbor" {
+  expect settled(["ba", "axb", "az"]) == "xbaz"
 }
