@@ -89,6 +89,14 @@ pub fn is_beside_neighbor(order: [Int], list: [Int], key: Int) -> Bool {
   })
 }
 
+// Counts the keys that are in only one list, and are next to a neighbor from it.
+pub fn count_beside_neighbors(order: [Int], lists: [List<Int>]) -> Int {
+  order.count(key => {
+    homes = lists.filter(list => list.has(key))
+    homes.size == 1 and is_beside_neighbor(order, homes[0], key)
+  })
+}
+
 // Returns every list of distinct keys below `key_count`, including the empty one.
 pub fn all_lists(key_count: Int) -> List<List<Int>> {
   var lists: List<List<Int>> = [[]], next = 0

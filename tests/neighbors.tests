@@ -37,21 +37,13 @@ test "items that all need one place queue for it" {
   expect merged(["xb", "yb", "ab", "ab"]) == "ayxb"
 }
 
-// Counts the keys that are in only one list, and are next to a neighbor from it.
-fn count_beside_neighbors(order: [Int], lists: [List<Int>]) -> Int {
-  order.count(key => {
-    homes = lists.filter(list => list.has(key))
-    homes.size == 1 and model.is_beside_neighbor(order, homes[0], key)
-  })
-}
-
 // Tries every way to finish an order that respects the lists.
 fn most_beside_neighbors(start: [Int], lists: [List<Int>]) -> Int {
   left = lists.map(list => list.filter(key => not start.has(key)))
   heads = model.distinct(left.filter_map(list => list.first()))
   ready = heads.filter(key => left.all(list => not list.has(key) or list[0] == key))
   best = ready.map(key => most_beside_neighbors(start + [key], lists)).max()
-  best else count_beside_neighbors(start, lists)
+  best else model.count_beside_neighbors(start, lists)
 }
 
 // Each of the keys 0 to 2 is in a list or not, and a list has one or two keys of its own.
@@ -72,7 +64,7 @@ test "no order has more one-list items beside a neighbor" (shapes: [Shape; 4]) {
   }
 
   order = weave.merge(lists, key => key)
-  expect count_beside_neighbors(order, lists) == most_beside_neighbors([], lists)
+  expect model.count_beside_neighbors(order, lists) == most_beside_neighbors([], lists)
 }
 
 fn with_twin(key: Int) -> List<Int> {

@@ -79,6 +79,46 @@ test "each of many strays is beside a neighbor, if that's fair and there's room"
   for key in order.filter(key => key >= stray) { expect_best_place(order, lists, key) }
 }
 
+// Tries every fair way to add the strays to the order. Taking a stray out of a fair order leaves a
+// fair one, so they can be added one at a time.
+fn most_beside_neighbors(order: [Int], strays: [Int], lists: [List<Int>]) -> Int? {
+  if not model.is_fair(order, lists.map(list => list.filter(key => order.has(key)))) { return none }
+  next = strays.first() else return model.count_beside_neighbors(order, lists)
+  places = List.filled_by(order.size + 1, place => place)
+  places
+    .filter_map(place => {
+      most_beside_neighbors(order[..place] + [next] + order[place..], strays[1..], lists)
+    })
+    .max()
+}
+
+// Returns three shuffled parts of four keys, with the strays scattered among them.
+fn crowded_lists(seed: u64, strays: [Int]) -> List<List<Int>> {
+  var rng = random.new(seed), lists = List.filled(3, List.filled_by(4, key => key))
+  for edit list in lists {
+    rng.shuffle(edit list)
+    list.truncate(2 + rng.below(3))
+  }
+
+  lists = all_shared(lists)
+  for key in strays {
+    edit list = lists[rng.below(3)]
+    list.insert(rng.below(list.size + 1), key)
+  }
+
+  lists
+}
+
+test "no fair way to place the strays has more of them beside a neighbor" {
+  strays = List.filled_by(4, i => stray + i)
+  for seed in 0..1000 {
+    lists = crowded_lists(u64(seed), strays)
+    order = ruled(lists)
+    expect model.count_beside_neighbors(order, lists)
+      == most_beside_neighbors(order.filter(key => key < stray), strays, lists)
+  }
+}
+
 test "a row of strays is never parted" (seed: u64, moves: Small) {
   order = ruled(lists_with_strays(seed, 2 * moves, 2))
   for key in order.filter(key => key >= stray and key % 2 == 0) {
