@@ -5,7 +5,6 @@
 - **What is a precedence?** It's taken to be any two keys of one list, and not only two that are side by side. Otherwise overruling "b before c" in `[a, b, c]` would silently lose "a before c" as well.
 - **Who wins between equally trusted lists?** The one that was passed first, however many later ones disagree with it.
 - **What if several items need the same place beside a neighbor?** In `[a, x]` and `[a, y]`, only one can follow a directly. As many as possible get a place, and the others queue behind them.
-- **Should an item change sides to get a place after a contradiction?** With `[b, a, z]` trusted over `[a, x, b]`, x could go after a or before b. Its side is chosen before the places are given out, so it queues behind z, though the place before b is free. So "as many as possible" holds only for lists that agree.
 
 ## Rules that must always hold
 1. No column is lost, doubled or made up: every distinct key appears exactly once.
@@ -13,13 +12,13 @@
 3. A circle that I'm shown is real: each step is something that the named list says, and the steps lead back to where they began.
 4. A precedence is overruled only when it would close a circle with precedences already accepted from equally or more trusted lists.
 5. Nothing is overruled in silence: the report has exactly the precedences that the order breaks.
-6. An item that's in only one list stays beside a neighbor from that list, unless other such items need the places (after a contradiction, the one on its chosen side), or rule 4 lets it be beside neither.
+6. An item that's in only one list stays beside a neighbor from that list, unless other such items need the places, or rule 4 lets it be beside neither.
 
 ## Other rules that a user would notice
 - When single-list items compete for a place, a lone item beats a row of several, whose members at least have each other. Both beat an item that a contradiction has parted from both of its neighbors. Among equals, the earlier or more trusted list is nearer to the neighbor.
 - A shared item's followers are counted as if the single-list items weren't there, and after a contradiction, as if each list were rearranged to match the order.
 - A list that shares no key with any other is kept in one piece.
-- If a contradiction parts an item's two neighbors, it stays with the one that moved less, even if it has to queue there. Moves are counted among the keys that the contradiction involves and that a list which outranks its own has too, and a tie goes to the neighbor before it. If rule 4 lets it be beside neither, it goes between an item that came before it in its list and one that came after.
+- If a contradiction parts an item's two neighbors, it prefers the one that moved less, and takes the other if that gives more items a place. Moves are counted among its list's shared keys, and a tie goes to the neighbor before it. If rule 4 lets it be beside neither, it goes between an item that came before it in its list and one that came after.
 - `merge` reports one circle, which has at most one step from each list, but may not be the shortest.
 - `explain` gives a circle of two steps if a list that outranks the loser says the exact opposite.
 - `overruled` starts with the most trusted list. A pair of keys is reported once for each list that lost on it.

@@ -85,7 +85,7 @@ A list *outranks* another if it's more trusted, or equally trusted and earlier. 
 **Only tested,** against plain models of the rules:
 - No check refuses an answer. This is tried on generated lists, on every three lists of three keys (four, for `merge_by_trust`), and on forty sheets of up to 15,000 columns. test/forty_sheets.stet also judges such rulings for itself: every pair in sheets of up to 200 columns, and a sample in full ones.
 - On generated lists that agree, no other order puts more single-list items beside a neighbor, and items that always come as a pair aren't parted.
-- After a contradiction, a single-list item is beside a neighbor if the rule on overruling allows that, unless another needs one of those places. A row of them isn't parted. Which neighbor it keeps is tried on every two orders of five keys, and who wins a contested place only by examples.
+- After a contradiction, no other places for the single-list items put more of them beside a neighbor, without breaking the rule on overruling. A row of them isn't parted. Which neighbor it keeps is tried on every two orders of five keys, and who wins a contested place only by examples.
 - On generated lists, a shared item is followed by its most usual follower, and a list that shares no key stays in one piece.
 - The report starts with the most trusted list, a flat disagreement is explained in two steps, and `merge`'s circle has at most one step from each list.
 

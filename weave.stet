@@ -6,7 +6,7 @@ pub module
 
 import ./core/amending
 import ./core/arranging
-import ./core/chains { Chain, Step, ranks_in }
+import ./core/chains { Step, ranks_in }
 import ./core/checks
 import ./core/explaining
 import ./core/fairness
@@ -74,7 +74,8 @@ pub fn merge<T: Copy, K: Key + Copy + Owned>(lists: [List<T>], key: pure fn(T) -
     numbering.add_list(keys)
   }
 
-  order = arranging.arrange(numbering.chains, numbering.chains, numbering.keys.size) catch found {
+  anchors = arranging.anchors_of(numbering.chains, numbering.keys.size)
+  order = arranging.arrange(numbering.chains, anchors, numbering.keys.size) catch found {
     circle = found.steps.map(step => Precedence {
       list: step.chain,
       before: numbering.keys[step.before],
@@ -115,7 +116,6 @@ pub type Ruling<T, K: Key + Copy + Owned> {
   // The caller's index of each list, with the most trusted first. The chains are in this order.
   ranking: List<Size>,
   numbering: Numbering<K>,
-  amended: List<Chain>,
   // Each node's position in `order`.
   ranks: List<Int>,
   // The same ruling in terms of the caller's keys, which is what the claims are about.
@@ -172,9 +172,10 @@ pub fn merge_by_trust<T: Copy, K: Key + Copy + Owned>(
     numbering.add_list(key_lists[list])
   }
 
-  components = amending.components_of(numbering.chains, numbering.keys.size)
-  amended = amending.amend(numbering.chains, components)
-  order = arranging.arrange(amended, numbering.chains, numbering.keys.size) catch _ {
+  anchors = arranging.anchors_of(numbering.chains, numbering.keys.size)
+  components = amending.components_of(anchors, numbering.keys.size)
+  amended = amending.amend(anchors, components)
+  order = arranging.arrange(numbering.chains, amended, numbering.keys.size) catch _ {
     panic("amended chains agree with one another")
   }
 
@@ -209,7 +210,7 @@ pub fn merge_by_trust<T: Copy, K: Key + Copy + Owned>(
 
   proof translating.fairness_translates(outcome, ranking, numbering, ranks)
   proof rules.winners_lose_nothing(outcome)
-  Ruling { order: items, ranking, numbering, amended, ranks, outcome: proof_only(outcome) }
+  Ruling { order: items, ranking, numbering, ranks, outcome: proof_only(outcome) }
 }
 
 // Says that the list states the precedence, and that `order` breaks it.
@@ -270,7 +271,7 @@ pub fn Ruling.explain(self, overruled: Precedence<K>) -> Contradiction<K>? {
   }
 
   lost = Step { chain, before, after }
-  spans = explaining.way_back(lost, originals, @amended, @ranks.size)
+  spans = explaining.way_back(lost, originals, @ranks)
   way = fairness.checked_way(originals, @ranks, lost, spans) else panic("the reason is real")
   circle = [@precedence(lost)] + way.map(step => @precedence(step))
   proof translating.way_translates(@outcome, @ranking, @numbering, @ranks, lost, way, circle)

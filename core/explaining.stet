@@ -3,35 +3,28 @@
 import ./chains { Chain, Node, Span, Step, places_by_node }
 import ./rules { puts_before }
 
-// Some nodes that are side by side in an amended chain, and in the same order in the original. Each
-// pair of them is an accepted precedence. An amended chain only departs from its original where
-// earlier chains force it to, so the stretches lead everywhere that the amended chains do.
-// `positions` says where the original has each node.
-type Stretch { chain: Size, nodes: [Node], positions: List<Size> }
+// A chain's nodes, read as the order has them, up to where the chain disagrees. Each pair of them
+// is an accepted precedence. The order only departs from a chain where earlier chains force it to,
+// so the stretches lead everywhere that accepted precedences do. `positions` says where the chain
+// has each node.
+type Stretch { chain: Size, nodes: List<Node>, positions: List<Size> }
 
 // Returns accepted steps from the overruled step's `after` back to its `before`. They come from its
 // own chain and earlier ones.
-pub fn way_back(
-  overruled: Step,
-  originals: [Chain],
-  amended: [Chain],
-  node_count: Size,
-) -> List<Span> {
+pub fn way_back(overruled: Step, chains: [Chain], ranks: [Int]) -> List<Span> {
   (start, goal) = (overruled.after, overruled.before)
 
   // A flat disagreement is the commonest reason, and the clearest.
-  for chain, nodes in originals[..overruled.chain] {
+  for chain, nodes in chains[..overruled.chain] {
     if positions_of(nodes, start, goal) is some((first, last)) {
       return [Span { chain, start: first, end: last }]
     }
   }
 
   var stretches = List<Stretch>()
-  for chain in 0..=overruled.chain {
-    stretches.append(stretches_of(chain, originals[chain], amended[chain]))
-  }
+  for chain in 0..=overruled.chain { stretches.append(stretches_of(chain, chains[chain], ranks)) }
 
-  arrivals = search(stretches, start, node_count)
+  arrivals = search(stretches, start, ranks.size)
   var spans = List<Span>(), node = goal
   while node != start {
     span = arrivals[node] else panic("an overruled precedence closes a circle")
@@ -41,7 +34,7 @@ pub fn way_back(
       spans.push(span)
     }
 
-    node = originals[span.chain][span.start]
+    node = chains[span.chain][span.start]
   }
 
   spans.reversed()
@@ -55,17 +48,15 @@ pub fn positions_of(chain: [Node], before: Node, after: Node) -> (Size, Size)? {
   if start < end { (start, end) } else { none }
 }
 
-fn stretches_of(chain: Size, original: [Node], amended: [Node]) -> List<Stretch> {
-  from amended
-
-  var positions = Map<Node, Size>()
-  for position, node in original { positions[node] = position }
-  sources = amended.map(node => positions.get(node) else panic("amending keeps a chain's nodes"))
+fn stretches_of(chain: Size, nodes: [Node], ranks: [Int]) -> List<Stretch> {
+  var sources: List<Size> = List.filled_by(nodes.size, position => position)
+  sources.sort_by_int(position => ranks[nodes[position]])
 
   var stretches = List<Stretch>(), start = 0
-  for end in 1..=amended.size {
-    if end < amended.size and sources[end - 1] < sources[end] { continue }
-    stretches.push(Stretch { chain, nodes: amended[start..end], positions: sources[start..end] })
+  for end in 1..=nodes.size {
+    if end < nodes.size and sources[end - 1] < sources[end] { continue }
+    positions = sources[start..end]
+    stretches.push(Stretch { chain, nodes: positions.map(position => nodes[position]), positions })
     start = end
   }
 
@@ -75,7 +66,7 @@ fn stretches_of(chain: Size, original: [Node], amended: [Node]) -> List<Stretch>
 // Searches breadth first, where one step can go any distance along a stretch. Returns the span that
 // first reached each node.
 fn search(stretches: [Stretch], start: Node, node_count: Size) -> List<Span?> {
-  places = places_by_node(stretches.map(stretch => copy stretch.nodes), node_count)
+  places = places_by_node(stretches.map(stretch => stretch.nodes), node_count)
 
   // Each stretch has been reached from this position on.
   var reached_from = stretches.map(stretch => stretch.nodes.size)

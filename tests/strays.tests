@@ -155,7 +155,8 @@ test "a stray that has lost both neighbors doesn't take another's place" {
 }
 
 test "strays that a ruling brought together don't count as a row" {
-  expect settled(["bac", "bac", "apq", "axby"]) == "baxypqc"
+  expect settled(["bac", "bac", "apq", "axby"]) == "xbapqyc"
+  expect settled(["wbac", "bac", "apq", "axby"]) == "wbaxpqyc"
   expect settled(["bamc", "bamc", "pqc", "axwbyc"]) == "baxwmpqyc"
 }
 
