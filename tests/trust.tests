@@ -16,6 +16,11 @@ test "trust decides, and then the order of the lists" {
   ).order == [1, 2]
 }
 
+test "the least trusted list has no say in what the others lose" {
+  others = overruled(["ba", "ps", "asb", "as"])
+  expect overruled(["ba", "ps", "asb", "as", "sap"]).cut_text(" 4").0 == others
+}
+
 test "a key's item comes from the most trusted list that has it" {
   export = Source<Text> { items: ["id", "city"] }
   master = Source<Text> { items: ["ID", "Name"], trust: 1 }
