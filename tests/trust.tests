@@ -146,3 +146,21 @@ test "equally trusted lists that agree get the order that merge gives" (seed: u6
   sources = lists.map(items => Source { items })
   expect weave.merge_by_trust(sources, key => key).order == weave.merge(lists, key => key)
 }
+
+// An item that's in only one of the better lists is left out, since it may have to move over for
+// another, or be shared with a worse list.
+test "adding less trusted lists never changes what the others lose among their shared keys" {
+  for seed in 0..400 {
+    lists = model.sampled_lists(u64(seed), 6, 4 + seed % 20, seed % 13)
+    sources = lists.map(items => Source { items })
+    with_all = weave.merge_by_trust(sources, key => key).order
+    for count in 2..lists.size {
+      without = weave.merge_by_trust(sources[..count], key => key).order
+      for list in lists[..count] {
+        shared = list.filter(key => model.is_shared(key, lists[..count]))
+        expect model.broken(with_all, shared) == model.broken(without, shared)
+        expect model.respects(with_all, list) == model.respects(without, list)
+      }
+    }
+  }
+}
