@@ -142,7 +142,7 @@ pub fn merge_by_trust<T: Copy, K: Key + Copy + Owned>(
   // A precedence is overruled only when it would close a circle with those that were accepted.
   claim rules.is_fair(result.outcome)
 
-  // No list loses anything because of lists that it outranks, so the most trusted one never does.
+  // A list loses nothing if it agrees with all that outrank it, so the most trusted one never does.
   claim every list, keys in given {
     every any_order: [K] {
       if rules.respects_down_to(any_order, result.outcome, list) {

@@ -8,7 +8,6 @@ import ./chains { Node, ranks_in }
 pub type Accepted {
   successors: List<List<Node>>,
   edges: Set<(Node, Node)>,
-  has_edges: List<Bool>,
   order: List<Node>,
   // Each node's position in `order`.
   ranks: List<Int>,
@@ -19,13 +18,10 @@ pub fn Accepted.new(take order: List<Node>) -> Accepted {
   Accepted {
     successors: List.filled(order.size, List<Node>()),
     edges: Set(),
-    has_edges: List.filled(order.size, false),
     ranks: ranks_in(order),
     order,
   }
 }
-
-pub fn Accepted.mentions(self, node: Node) -> Bool { @has_edges[node] }
 
 // Accepts that each node comes before the next. That mustn't close a cycle.
 pub fn Accepted.add_chain(edit self, chain: [Node]) {
@@ -34,8 +30,6 @@ pub fn Accepted.add_chain(edit self, chain: [Node]) {
     if @edges.has((before, after)) { continue }
     @edges.add((before, after))
     @successors[before].push(after)
-    @has_edges[before] = true
-    @has_edges[after] = true
   }
 
   if @agrees_with(chain) { return }

@@ -21,15 +21,17 @@ pub fn amend(chains: [Chain], components: [u32]) -> List<Chain> {
   all_nodes = List.filled_by(node_count, node => node)
   var accepted = Accepted(all_nodes.sorted_by(node => (is_shared[node], components[node])))
 
-  var amended = List<Chain>()
+  // The components depend on less trusted chains too. So they may narrow a search, but mustn't
+  // affect its answer, or those chains would have a say in what this one loses.
+  var amended = List<Chain>(), is_known = List.filled(node_count, false)
   for chain in chains {
-    var nodes = List<Node>()
-    for part in chain.chunks_by(node => components[node]) {
-      start = nodes.size
-      nodes.append(amend_part(part, accepted))
-      accepted.add_chain(nodes[start..])
-    }
+    known = chain.filter(node => is_known[node])
+    parts = known.chunks_by(node => components[node])
+    rearranged = parts.flat_map(part => accepted.nearest_order(part))
+    nodes = with_new_nodes(known, rearranged, chain.split_where(node => is_known[node]))
 
+    for part in nodes.chunks_by(node => components[node]) { accepted.add_chain(part) }
+    for node in nodes { is_known[node] = true }
     amended.push(nodes)
   }
 
@@ -48,23 +50,9 @@ pub fn components_of(chains: [Chain], node_count: Size) -> List<u32> {
   links.strongly_connected_components().labels
 }
 
-// Nothing holds the nodes that are new, so they're left out at first, and then follow a neighbor to
-// wherever it had to go.
-fn amend_part(chain: [Node], accepted: Accepted) -> List<Node> {
-  var known = List<Node>()
-
-  // runs[i] has the new nodes that come just before known[i], or after them all.
-  var runs: List<List<Node>> = [[]]
-  for node in chain {
-    if accepted.mentions(node) {
-      known.push(node)
-      runs.push([])
-    } else {
-      runs[known.size].push(node)
-    }
-  }
-
-  rearranged = accepted.nearest_order(known)
+// Nothing holds the nodes that no earlier chain has, so they follow a neighbor to wherever it had
+// to go. runs[i] has those that came just before known[i], or after them all.
+fn with_new_nodes(known: [Node], rearranged: [Node], runs: [[Node]]) -> List<Node> {
   shuffle = Shuffle(known, rearranged)
   var gaps = List.filled(runs.size, List<Node>())
   for split, run in runs {
