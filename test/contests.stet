@@ -1,0 +1,48 @@
+// Times merges in which many single-list items compete for the places beside their neighbors.
+
+import weave
+
+// Each list is a shared key, an item of its own, and another shared key.
+fn lists_between(pairs: [(Int, Int)]) -> List<List<Int>> {
+  var lists = List<List<Int>>()
+  for i, pair in pairs {
+    (before, after) = (3 * pair.0, 3 * pair.1 + 1)
+    lists.push([before, 3 * i + 2, after])
+    lists.push([before, after])
+  }
+
+  lists
+}
+
+// Returns the best of three times, since the machine may be busy.
+fn time_to_merge(pairs: [(Int, Int)]) -> Duration {
+  lists = lists_between(pairs)
+  times = List.filled_by(3, _ => {
+    start = Clock.monotonic()
+    _ = weave.merge(lists, key => key) catch _ { panic("these lists agree") }
+    Clock.monotonic() - start
+  })
+
+  times.min() else panic("it ran three times")
+}
+
+// Each link joins a path of items at the end that's farther from its one free place.
+fn zigzag(link_count: Int) -> List<(Int, Int)> {
+  var pairs = List<(Int, Int)>()
+  for link in 0..link_count {
+    pairs.extend([(link, 2 * link), (link, 2 * link + 1)])
+    if link > 0 { pairs.push((max(0, link - 2), 2 * link + 1)) }
+  }
+
+  pairs
+}
+
+// The margin is wide, so this only catches work that has become quadratic.
+fn expect_no_slower(label: Str, pairs: [(Int, Int)]) {
+  uncontested = time_to_merge(List.filled_by(pairs.size, i => (i, i)))
+  contested = time_to_merge(pairs)
+  Console.print("{label}: {contested.ms()} ms, and {uncontested.ms()} ms with no contest")
+  if contested > uncontested * 20 { panic("a contest made the merge far slower") }
+}
+
+fn main() { expect_no_slower("zigzag", zigzag(20_000)) }
