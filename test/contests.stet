@@ -1,5 +1,6 @@
 // Times merges in which many single-list items compete for the places beside their neighbors.
 
+import random
 import weave
 
 // Each list is a shared key, an item of its own, and another shared key.
@@ -26,12 +27,13 @@ fn time_to_merge(pairs: [(Int, Int)]) -> Duration {
   times.min() else panic("it ran three times")
 }
 
-// Each link joins a path of items at the end that's farther from its one free place.
-fn zigzag(link_count: Int) -> List<(Int, Int)> {
+// Returns a tree of contests that always has one free place, so each newcomer makes others move
+// over. A link is two items that want the same place, and a third joins it to its parent.
+fn tree(link_count: Int, parent_of: fn(Int) -> Int) -> List<(Int, Int)> {
   var pairs = List<(Int, Int)>()
   for link in 0..link_count {
     pairs.extend([(link, 2 * link), (link, 2 * link + 1)])
-    if link > 0 { pairs.push((max(0, link - 2), 2 * link + 1)) }
+    if link > 0 { pairs.push((max(0, parent_of(link)), 2 * link + 1)) }
   }
 
   pairs
@@ -45,4 +47,23 @@ fn expect_no_slower(label: Str, pairs: [(Int, Int)]) {
   if contested > uncontested * 20 { panic("a contest made the merge far slower") }
 }
 
-fn main() { expect_no_slower("zigzag", zigzag(20_000)) }
+fn expect_no_slower_any_way(label: Str, take pairs: List<(Int, Int)>, edit rng: random.Rng) {
+  expect_no_slower(label, pairs)
+  expect_no_slower("{label}, backward", pairs.reversed())
+  expect_no_slower("{label}, mirrored", pairs.map(pair => (pair.1, pair.0)))
+  expect_no_slower("{label}, overfull", pairs + pairs)
+  rng.shuffle(edit pairs)
+  expect_no_slower("{label}, shuffled", pairs)
+}
+
+fn main() {
+  var rng = random.new(1)
+  for arms in [1, 2, 5] {
+    expect_no_slower_any_way("{arms} arms", tree(20_000, link => link - arms), edit rng)
+  }
+
+  for reach in [3, 100] {
+    pairs = tree(20_000, link => link - 1 - rng.below(reach))
+    expect_no_slower_any_way("random, within {reach}", pairs, edit rng)
+  }
+}
