@@ -55,14 +55,16 @@ A `Precedence { list, before, after }` says that a list, numbered from 0, has on
 ## How the order is chosen
 - An item that's in only one list goes directly after its neighbor there, or directly before its other neighbor if that place is taken. Several such items in a row stay together.
 - A shared item is followed by the one that follows it in the most lists, among those that can come next. Other ties go to the earlier or more trusted list.
-- After a contradiction, those two rules go by the lists as the ruling rearranged them. NOTES.md has the details.
+- A contradiction can limit both of those rules. NOTES.md has the details.
 - If a list repeats a key, only its first place there counts.
 - The item that stands for a key is the first that has it, in the earliest or most trusted list.
 
 ## Speed
 Forty sheets of about 15,000 columns each take 0.1 to 0.2 s in either merge, whether they agree or are shuffled. bench/main.stet measures these and larger inputs.
 
-For each list that disagrees with those before it, `merge_by_trust` may go through all the keys that the disagreement involves. That matters only if thousands of lists are tangled together: 10,000 random pairs take 0.3 s, and 100,000 take a minute.
+For each list that's part of a circle, even one that loses nothing, `merge_by_trust` may go through all the keys that are tangled with it. That's quadratic if there are thousands of such lists: 10,000 random pairs take 0.3 s, and 100,000 take a minute. A single circle of 10,000 pairs takes 1 to 2 s, and one of 40,000 takes half a minute or more.
+
+Each call of `explain` may read all the lists, and full sheets can lose a million precedences. So at that size, explain only those that you show.
 
 ## What's proved, checked and tested
 A list *outranks* another if it's more trusted, or equally trusted and earlier. The *accepted* precedences are those that the order respects.
@@ -80,13 +82,14 @@ A list *outranks* another if it's more trusted, or equally trusted and earlier. 
 - Read to its end, `overruled` yields every precedence that the order breaks, each once, and no other.
 - `explain` returns none exactly when the precedence wasn't overruled.
 
-**Where the proofs stop.** They don't show that a call ends, or that it never panics. They cover Int items and keys with any key function, and the types that the demo and the benchmark use. Other types run the same code and the same checks. core/rules.stet defines the words that the claims use.
+**Where the proofs stop.** They don't show that a call ends, or that it never panics. They cover Int items and keys with any key function, and the types that the demo and the benchmark use. Other types run the same code and the same checks, and your release doesn't have to prove any of it again. core/rules.stet defines the words that the claims use.
 
 **Only tested,** against plain models of the rules:
 - No check refuses an answer. This is tried on generated lists, on every three lists of three keys (four, for `merge_by_trust`), and on forty sheets of up to 15,000 columns. test/forty_sheets.stet also judges such rulings for itself: every pair in sheets of up to 200 columns, and a sample in full ones.
 - On generated lists that agree, no other order puts more single-list items beside a neighbor, and items that always come as a pair aren't parted.
-- After a contradiction, no other places for the single-list items put more of them beside a neighbor, without breaking the rule on overruling. A row of them isn't parted. Which neighbor it keeps is tried on every two orders of five keys, and who wins a contested place only by examples.
+- After a contradiction, with the shared keys in the order that was chosen, no other places for the single-list items put more of them beside a neighbor, without breaking the rule on overruling. A row of them isn't parted. Which neighbor it keeps is tried on every two orders of five keys, and who wins a contested place only by examples.
+- Adding less trusted lists doesn't change what a list loses among the keys that it already shared, or make it lose for the first time.
 - On generated lists, a shared item is followed by its most usual follower, and a list that shares no key stays in one piece.
 - The report starts with the most trusted list, a flat disagreement is explained in two steps, and `merge`'s circle has at most one step from each list.
 
-The tests also run the example and the demo above, and compare what they print with this page.
+The tests also run the example and the demo above, and compare what they print with this page. Others release a program that has six kinds of key, and time merges in which many items compete for places.

@@ -46,6 +46,13 @@ fn random_pairs(count: Int, edit rng: random.Rng) -> Sheets {
   sheets
 }
 
+// Only the last pair disagrees with those before it, but that tangles them all.
+fn ring_of_pairs(count: Int, edit rng: random.Rng) -> Sheets {
+  var sheets = List.filled_by(count, i => List.filled_by(2, j => "column {(i + j) % count}"))
+  rng.shuffle(edit sheets)
+  sheets
+}
+
 fn measure(label: Str, sheets: Sheets) {
   sources = sheets.map(items => Source { items })
   start = Clock.monotonic()
@@ -81,4 +88,5 @@ fn main() {
   many = agreeing(100_000, 30, edit rng)
   measure("100,000 lists of 30, a few with a column moved", with_moved_columns(many, 100, edit rng))
   measure("10,000 random pairs", random_pairs(10_000, edit rng))
+  measure("10,000 pairs in one ring", ring_of_pairs(10_000, edit rng))
 }

@@ -17,6 +17,11 @@ test "an item from one list follows its neighbor there" {
   expect merged(["axyzd", "abcd", "abcd"]) == "axyzbcd"
 }
 
+// "axbcd" would put x beside both. NOTES.md asks about this.
+test "the shared items aren't reordered to give an item its second neighbor" {
+  expect merged(["acd", "axbd", "b", "c"]) == "axcbd"
+}
+
 test "items that open their list go just before their neighbor" {
   expect merged(["xyc", "abcd", "abcd"]) == "abxycd"
 }

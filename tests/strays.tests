@@ -149,6 +149,11 @@ test "two strays keep their own neighbors when the key between them moves away" 
   expect settled(["bamc", "bamc", "axbyc"]) == "baxmyc"
 }
 
+// "cxedab" would be fair too. NOTES.md asks about this.
+test "the shared keys aren't rearranged to give a stray a neighbor" {
+  expect settled(["ceda", "cb", "abcxde"]) == "cbxeda"
+}
+
 test "a stray that has lost both neighbors doesn't take another's place" {
   expect settled(["badc", "abxcd", "ay", "zd"]) == "bayxzdc"
   expect settled(["badc", "abxcd", "apq", "rsd"]) == "bapqxrsdc"
