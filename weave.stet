@@ -264,15 +264,15 @@ pub fn Ruling.explain(self, overruled: Precedence<K>) -> Contradiction<K>? {
   chain = try @ranking.find(overruled.list)
   before = try @numbering.node_of(overruled.before)
   after = try @numbering.node_of(overruled.after)
-  originals = @numbering.chains
   if @ranks[before] < @ranks[after]
-      or explaining.positions_of(originals[chain], before, after) is none {
+      or explaining.positions_of(@numbering.chains[chain], before, after) is none {
     return none
   }
 
   lost = Step { chain, before, after }
-  spans = explaining.way_back(lost, originals, @ranks)
-  way = fairness.checked_way(originals, @ranks, lost, spans) else panic("the reason is real")
+  spans = explaining.way_back(lost, @numbering.chains, @ranks)
+  way = fairness.checked_way(@numbering.chains, @ranks, lost, spans)
+    else panic("the reason is real")
   circle = [@precedence(lost)] + way.map(step => @precedence(step))
   proof translating.way_translates(@outcome, @ranking, @numbering, @ranks, lost, way, circle)
   Contradiction { circle }

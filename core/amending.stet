@@ -7,19 +7,15 @@
 
 import graph
 import ./accepted { Accepted }
-import ./chains { Chain, Node, find_shared }
+import ./chains { Chain, Node }
 import ./shuffling { Shuffle }
 
 // The chains have only their anchors, and the most trusted comes first. Some order respects all the
 // chains that this returns.
 pub fn amend(chains: [Chain], components: [u32]) -> List<Chain> {
   node_count = components.size
-
-  // A node that's in only one chain can't hold back another chain, so it's kept out of the
-  // searches.
-  is_shared = find_shared(chains, node_count)
   all_nodes = List.filled_by(node_count, node => node)
-  var accepted = Accepted(all_nodes.sorted_by(node => (is_shared[node], components[node])))
+  var accepted = Accepted(all_nodes.sorted_by(node => components[node]))
 
   // The components depend on less trusted chains too. So they may narrow a search, but mustn't
   // affect its answer, or those chains would have a say in what this one loses.

@@ -13,6 +13,7 @@ pub type Neighbor = previous | next
 
 // The two lists have the same nodes.
 pub fn Shuffle.new(original: [Node], rearranged: [Node]) -> Shuffle {
+  // Usually few nodes have moved, so only those are indexed.
   var moved = Map<Node, Int>()
   for index, node in original {
     if rearranged[index] != node { moved[node] = index }
