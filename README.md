@@ -69,7 +69,7 @@ Each call of `explain` may read all the lists, and full sheets can lose a millio
 ## What's proved, checked and tested
 A list *outranks* another if it's more trusted, or equally trusted and earlier. The *accepted* precedences are those that the order respects.
 
-**Checked on every call.** The searches aren't proved, but their answers are checked, and it's proved that none that breaks one of these rules gets past. So a bug in a search would cause a panic, and not a wrong answer.
+**Checked on every call.** The searches aren't proved, but their answers are checked, and it's proved that none that breaks one of these rules gets past. So a search that broke one would cause a panic. The rules on neighbors aren't among them.
 - Both merges return every distinct key exactly once, and no other.
 - If some order respects all the lists, both return one that does.
 - When `merge` fails, each step of its circle is in the list that it names, the steps join up, and no order respects all the lists.
@@ -87,7 +87,7 @@ A list *outranks* another if it's more trusted, or equally trusted and earlier. 
 **Only tested,** against plain models of the rules:
 - No check refuses an answer. This is tried on generated lists, on every three lists of three keys (four, for `merge_by_trust`), and on forty sheets of up to 15,000 columns. test/forty_sheets.stet also judges such rulings for itself: every pair in sheets of up to 200 columns, and a sample in full ones.
 - On generated lists that agree, no other order puts more single-list items beside a neighbor, and items that always come as a pair aren't parted.
-- After a contradiction, with the shared keys in the order that was chosen, no other places for the single-list items put more of them beside a neighbor, without breaking the rule on overruling. A row of them isn't parted. Which neighbor it keeps is tried on every two orders of five keys, and who wins a contested place only by examples.
+- After a contradiction, with the shared keys in the order that was chosen, no other places for the single-list items put more of them beside a neighbor, without breaking the rule on overruling. A row of them isn't parted. Which neighbor an item keeps is tried on every two orders of five keys, and who wins a contested place only by examples.
 - Adding less trusted lists doesn't change what a list loses among the keys that it already shared, or make it lose for the first time.
 - On generated lists, a shared item is followed by its most usual follower, and a list that shares no key stays in one piece.
 - The report starts with the most trusted list, a flat disagreement is explained in two steps, and `merge`'s circle has at most one step from each list.
