@@ -17,7 +17,7 @@ test "an item from one list follows its neighbor there" {
   expect merged(["axyzd", "abcd", "abcd"]) == "axyzbcd"
 }
 
-// "axbcd" would put x beside both. NOTES.md asks about this.
+// "axbcd" would put x beside both, but NOTES.md says that shared keys needn't move.
 test "the shared items aren't reordered to give an item its second neighbor" {
   expect merged(["acd", "axbd", "b", "c"]) == "axcbd"
 }

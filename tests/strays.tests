@@ -149,7 +149,7 @@ test "two strays keep their own neighbors when the key between them moves away" 
   expect settled(["bamc", "bamc", "axbyc"]) == "baxmyc"
 }
 
-// "cxedab" would be fair too. NOTES.md asks about this.
+// "cxedab" would be fair too, but NOTES.md says that shared keys needn't move.
 test "the shared keys aren't rearranged to give a stray a neighbor" {
   expect settled(["ceda", "cb", "abcxde"]) == "cbxeda"
 }
