@@ -115,6 +115,8 @@ pub type Ruling<T, K: Key + Copy + Owned> {
   pub readonly order: List<T>,
   // The caller's index of each list, with the most trusted first. The chains are in this order.
   ranking: List<Size>,
+  // Each list's trust, by the caller's index.
+  trusts: List<Int>,
   numbering: Numbering<K>,
   // Each node's position in `order`.
   ranks: List<Int>,
@@ -210,7 +212,14 @@ pub fn merge_by_trust<T: Copy, K: Key + Copy + Owned>(
 
   proof translating.fairness_translates(outcome, ranking, numbering, ranks)
   proof rules.winners_lose_nothing(outcome)
-  Ruling { order: items, ranking, numbering, ranks, outcome: proof_only(outcome) }
+  Ruling {
+    order: items,
+    ranking,
+    trusts: sources.map(source => source.trust),
+    numbering,
+    ranks,
+    outcome: proof_only(outcome),
+  }
 }
 
 // Says that the list states the precedence, and that `order` breaks it.
@@ -276,6 +285,22 @@ pub fn Ruling.explain(self, overruled: Precedence<K>) -> Contradiction<K>? {
   circle = [@precedence(lost)] + way.map(step => @precedence(step))
   proof translating.way_translates(@outcome, @ranking, @numbering, @ranks, lost, way, circle)
   Contradiction { circle }
+}
+
+// Returns the most trusted of the lists that have one key before the other, lowest number first.
+// Each call may read all the lists.
+pub fn Ruling.voters(self, before: K, after: K) -> List<Size> {
+  first = @numbering.node_of(before) else return []
+  second = @numbering.node_of(after) else return []
+  var voters = List<Size>()
+  for chain, list in @ranking {
+    if voters.first() is some(voter) and @trusts[list] < @trusts[voter] { continue }
+    if explaining.positions_of(@numbering.chains[chain], first, second) is not none {
+      voters.push(list)
+    }
+  }
+
+  voters
 }
 
 fn Ruling.precedence(self, step: Step) -> Precedence<K> {

@@ -8,6 +8,14 @@ pub fn merged(lists: [Str]) -> Text {
   word(weave.merge(lists.map(list => list.char_list()), letter => letter))
 }
 
+// Lists beyond the end of `trusts` have a trust of 0.
+pub fn sources_of(lists: [Str], trusts: [Int] = []) -> List<Source<Char>> {
+  List.filled_by(lists.size, i => Source {
+    items: lists[i].char_list(),
+    trust: trusts.get(i) else 0,
+  })
+}
+
 // The most trusted list comes first.
 pub fn ruling(lists: [Str]) -> Ruling<Char, Char> {
   sources = List.filled_by(lists.size, i => Source { items: lists[i].char_list(), trust: -i })

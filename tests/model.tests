@@ -75,6 +75,12 @@ pub fn is_fair(order: [Int], lists: [List<Int>]) -> Bool {
   true
 }
 
+pub fn voters(lists: [List<Int>], trusts: [Int], before: Int, after: Int) -> List<Size> {
+  all: List<Size> = List.filled_by(lists.size, list => list)
+  stating = all.filter(list => has_before(lists[list], before, after))
+  stating.filter(list => stating.all(rival => trusts[rival] <= trusts[list]))
+}
+
 pub fn is_shared(key: Int, lists: [List<Int>]) -> Bool { lists.count(list => list.has(key)) > 1 }
 
 pub fn are_side_by_side(order: [Int], a: Int, b: Int) -> Bool {
