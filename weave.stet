@@ -8,6 +8,7 @@ import ./core/amending
 import ./core/arranging
 import ./core/chains { Step, ranks_in }
 import ./core/checks
+import ./core/displacing
 import ./core/explaining
 import ./core/fairness
 import ./core/numbering { Numbering }
@@ -301,6 +302,26 @@ pub fn Ruling.voters(self, before: K, after: K) -> List<Size> {
   }
 
   voters
+}
+
+// Says that a list has a key out of place. `list` is its index in the call.
+pub data Displaced<K: Owned> { list: Size, key: K }
+
+pub Displaced<K: Shown> is Shown {
+  fn text(self) -> Text { "list {@list} has {@key} out of place" }
+}
+
+// Returns the fewest keys that must be taken out of each list for `order` to respect the rest.
+// Given a choice, a list keeps its first key if it can, then its second, and so on. The most
+// trusted list comes first, or on a tie the earlier, and each list's keys are in its own order.
+pub fn Ruling.displaced(self) -> List<Displaced<K>> {
+  var report = List<Displaced<K>>()
+  for chain, list in @ranking {
+    nodes = displacing.displaced(@numbering.chains[chain], @ranks)
+    report.append(nodes.map(node => Displaced { list, key: @numbering.keys[node] }))
+  }
+
+  report
 }
 
 fn Ruling.precedence(self, step: Step) -> Precedence<K> {

@@ -30,3 +30,8 @@ pub fn spelled(precedences: [Precedence<Char>]) -> Text {
 }
 
 pub fn overruled(lists: [Str]) -> Text { spelled(ruling(lists).overruled().list()) }
+
+// Writes "list 1 has a out of place" as "1a".
+pub fn displaced(outcome: Ruling<Char, Char>) -> Text {
+  outcome.displaced().map(each => "{each.list}{each.key}").join(" ")
+}

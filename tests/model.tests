@@ -81,6 +81,14 @@ pub fn voters(lists: [List<Int>], trusts: [Int], before: Int, after: Int) -> Lis
   stating.filter(list => stating.all(rival => trusts[rival] <= trusts[list]))
 }
 
+// Tries every choice of keys to take out, starting with those that keep the first key.
+pub fn displaced(order: [Int], list: [Int]) -> List<Int> {
+  var choices: List<List<Int>> = [[]]
+  for key in reverse distinct(list) { choices += choices.map(rest => [key] + rest) }
+  choices.retain(taken => respects(order, list.filter(key => not taken.has(key))))
+  choices.min_by(taken => taken.size) else panic("any order respects an empty list")
+}
+
 pub fn is_shared(key: Int, lists: [List<Int>]) -> Bool { lists.count(list => list.has(key)) > 1 }
 
 pub fn are_side_by_side(order: [Int], a: Int, b: Int) -> Bool {

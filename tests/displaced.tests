@@ -1,0 +1,44 @@
+import weave { Displaced, Source }
+import ./letters { displaced, ruling, sources_of, word }
+import ./model { Small }
+
+expect displaced(ruling([])) == ""
+expect displaced(ruling(["abd", "", "acd"])) == ""
+
+test "a column that's out of place is named, and not those that it passed" {
+  expect displaced(ruling(["tabc", "abct", "abct"])) == "1t 2t"
+  expect displaced(ruling(["abct", "tabc"])) == "1t"
+}
+
+test "a list keeps its earlier keys if it can, and a repeat is never displaced" {
+  expect displaced(ruling(["ab", "baba"])) == "1a"
+  expect displaced(ruling(["ab", "aba"])) == ""
+}
+
+test "displaced keys are reported by trust, then by list, then in the list's order" {
+  sources = sources_of(["deabc", "abcde", "baced", "edcba", ""], [0, 2, 1])
+  by_trust = weave.merge_by_trust(sources, letter => letter)
+  expect word(by_trust.order) == "abcde"
+  expect displaced(by_trust) == "2a 2d 0d 0e 3d 3c 3b 3a"
+}
+
+test "every list of six keys has the model's displaced keys" {
+  order = List.filled_by(6, key => key)
+  for items in model.all_lists(6) {
+    report =
+      weave.merge_by_trust([Source { items: order }, Source { items }], key => key).displaced()
+    expect report == model.displaced(order, items).map(key => Displaced { list: 1, key })
+  }
+}
+
+test "any lists have the model's displaced keys" (given: List<(List<Small>, Small)>) {
+  lists = model.widened(given.map(source => source.0))
+  trusts = given.map(source => source.1 / 3)
+  sources = List.filled_by(lists.size, i => Source { items: lists[i], trust: trusts[i] })
+  outcome = weave.merge_by_trust(sources, key => key)
+  expected = model.ranking(trusts).flat_map(list => {
+    model.displaced(outcome.order, lists[list]).map(key => (list, key))
+  })
+
+  expect outcome.displaced().map(each => (Int(each.list), each.key)) == expected
+}
