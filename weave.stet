@@ -6,7 +6,7 @@ pub module
 
 import ./core/amending
 import ./core/arranging
-import ./core/chains { Step, ranks_in }
+import ./core/chains { Chain, Step, ranks_in }
 import ./core/checks
 import ./core/displacing
 import ./core/explaining
@@ -166,18 +166,60 @@ pub fn merge_by_trust<T: Copy, K: Key + Copy + Owned>(
 
   key_lists = sources.map(source => source.items.map(key))
   ranking = rank_by_trust(sources.map(source => source.trust))
-
-  var numbering = Numbering<K>.new()
-  for at, list in ranking {
-    invariant numbering.lists.size == at
-    invariant every chain in 0..at { numbering.lists[chain] == key_lists[ranking[chain]] }
-
-    numbering.add_list(key_lists[list])
-  }
+  numbering = numbered(key_lists, ranking)
 
   anchors = arranging.anchors_of(numbering.chains, numbering.keys.size)
   components = amending.components_of(anchors, numbering.keys.size)
   amended = amending.amend(anchors, components)
+  ruling = ruling_for(sources, key, key_lists, ranking, numbering, amended)
+  if not fairness.is_fair(ruling.numbering.chains, ruling.ranks, components) {
+    panic("a precedence is overruled only when it would close a circle")
+  }
+
+  proof translating.fairness_translates(
+    ruling.outcome, ruling.ranking, ruling.numbering, ruling.ranks,
+  )
+  proof rules.winners_lose_nothing(ruling.outcome)
+  ruling
+}
+
+fn numbered<K: Key + Copy + Owned>(key_lists: [List<K>], ranking: [Size]) -> Numbering<K> {
+  claim result.lists.size == ranking.size
+  claim every chain, list in ranking { key_lists.get(list) == result.lists[chain] }
+
+  var numbering = Numbering<K>.new()
+  for at, list in ranking {
+    invariant numbering.lists.size == at
+    invariant every chain in 0..at { key_lists.get(ranking[chain]) == numbering.lists[chain] }
+
+    numbering.add_list(key_lists[list])
+  }
+
+  numbering
+}
+
+// Places all the items, once each list's anchors have been amended to agree with the others'.
+fn ruling_for<T: Copy, K: Key + Copy + Owned>(
+  sources: [Source<T>],
+  key: pure fn(T) -> K,
+  key_lists: [List<K>],
+  take ranking: List<Size>,
+  take numbering: Numbering<K>,
+  amended: [Chain],
+) -> Ruling<T, K> {
+  spec lists = sources.map(source => source.items)
+  spec trusts = sources.map(source => source.trust)
+
+  proved require key_lists == sources.map(source => source.items.map(key))
+  proved require translating.has_lists(
+    Outcome { lists: key_lists, trusts, order: [] },
+    ranking,
+    numbering,
+  )
+  claim rules.has_each_key_once(result.order.map(key), key_lists)
+  claim every item in result.order { rules.stands_for(item, key(item), lists, key_lists, trusts) }
+  claim result.outcome == Outcome { lists: key_lists, trusts, order: result.order.map(key) }
+
   order = arranging.arrange(numbering.chains, amended, numbering.keys.size) catch _ {
     panic("amended chains agree with one another")
   }
@@ -189,14 +231,14 @@ pub fn merge_by_trust<T: Copy, K: Key + Copy + Owned>(
 
   keys = items.map(key)
   prove every rank, item in items {
-    rules.stands_for(item, key(item), sources.map(source => source.items), given, trusts)
+    rules.stands_for(item, key(item), lists, key_lists, trusts)
   } by {
     spec origin = numbering.origins[order[rank]]
     spec winner = ranking[origin.chain]
-    prove given[winner].find(numbering.keys[order[rank]]) == origin.position
+    prove key_lists[winner].find(numbering.keys[order[rank]]) == origin.position
     prove key(item) == numbering.keys[order[rank]]
-    prove every rival in 0..given.size {
-      if rules.outranks(trusts, rival, winner) { not given[rival].has(key(item)) }
+    prove every rival in 0..key_lists.size {
+      if rules.outranks(trusts, rival, winner) { not key_lists[rival].has(key(item)) }
     } by {
       winners_come_first(ranking, trusts, rival, origin.chain)
     }
@@ -207,12 +249,6 @@ pub fn merge_by_trust<T: Copy, K: Key + Copy + Owned>(
   ranks = ranks_in(order)
   spec outcome = Outcome { lists: key_lists, trusts, order: keys }
   proof translating.order_translates(outcome, ranking, numbering, order, ranks)
-  if not fairness.is_fair(numbering.chains, ranks, components) {
-    panic("a precedence is overruled only when it would close a circle")
-  }
-
-  proof translating.fairness_translates(outcome, ranking, numbering, ranks)
-  proof rules.winners_lose_nothing(outcome)
   Ruling {
     order: items,
     ranking,
