@@ -81,6 +81,24 @@ pub fn voters(lists: [List<Int>], trusts: [Int], before: Int, after: Int) -> Lis
   stating.filter(list => stating.all(rival => trusts[rival] <= trusts[list]))
 }
 
+// The stronger precedence gets the greater tuple. Some list has to state it.
+pub fn strength(lists: [List<Int>], trusts: [Int], pair: (Int, Int)) -> (Int, Int, Int) {
+  own = voters(lists, trusts, pair.0, pair.1)
+  (trusts[own[0]], own.size, -own[0])
+}
+
+// Returns the precedences that close no circle with those before them, from the strongest down.
+// Equally strong ones are tried from the end of their first voter.
+pub fn ranked_pairs(lists: [List<Int>], trusts: [Int]) -> List<(Int, Int)> {
+  stated = Set.of(ranking(trusts).flat_map(list => precedences(lists[list]))).keys()
+  var accepted = List<(Int, Int)>()
+  for (before, after) in reverse stated.sorted_by(pair => strength(lists, trusts, pair)) {
+    if not leads_to(accepted, after, before) { accepted.push((before, after)) }
+  }
+
+  accepted
+}
+
 // Tries every choice of keys to take out, starting with those that keep the first key.
 pub fn displaced(order: [Int], list: [Int]) -> List<Int> {
   var choices: List<List<Int>> = [[]]
