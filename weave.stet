@@ -11,11 +11,14 @@ import ./core/checks
 import ./core/displacing
 import ./core/explaining
 import ./core/fairness
+import ./core/grounds { Grounds }
 import ./core/numbering { Numbering }
 import ./core/overruling { BrokenSteps }
+import ./core/polling { Poll }
 import ./core/ranking { rank_by_trust, winners_come_first }
 import ./core/rules { Outcome }
 import ./core/translating { translates }
+import ./core/voting
 
 // Says that a list has one key somewhere before another. `list` is its index in the call.
 pub data Precedence<K: Owned> { list: Size, before: K, after: K }
@@ -111,7 +114,7 @@ fn keys_of<T, K: Owned>(lists: [List<T>], key: pure fn(T) -> K) -> List<List<K>>
 // A list, and how far to believe it. A higher number is more trusted.
 pub data Source<T> { items: List<T>, trust: Int = 0 }
 
-// The outcome of `merge_by_trust`.
+// The outcome of `merge_by_trust` or `merge_by_vote`.
 pub type Ruling<T, K: Key + Copy + Owned> {
   pub readonly order: List<T>,
   // The caller's index of each list, with the most trusted first. The chains are in this order.
@@ -121,6 +124,8 @@ pub type Ruling<T, K: Key + Copy + Owned> {
   numbering: Numbering<K>,
   // Each node's position in `order`.
   ranks: List<Int>,
+  // Only a ruling by vote has these.
+  grounds: Grounds? = none,
   // The same ruling in terms of the caller's keys, which is what the claims are about.
   outcome: ProofOnly<Outcome<K>>,
 }
@@ -180,6 +185,25 @@ pub fn merge_by_trust<T: Copy, K: Key + Copy + Owned>(
     ruling.outcome, ruling.ranking, ruling.numbering, ruling.ranks,
   )
   proof rules.winners_lose_nothing(ruling.outcome)
+  ruling
+}
+
+// Like `merge_by_trust`, but equally trusted lists can outvote one another. A precedence's voters
+// are the most trusted of the lists that state it. The stronger of two precedences has the more
+// trusted voters, or else more of them, or else the earlier first voter.
+pub fn merge_by_vote<T: Copy, K: Key + Copy + Owned>(
+  sources: [Source<T>],
+  key: pure fn(T) -> K,
+) -> Ruling<T, K> {
+  key_lists = sources.map(source => source.items.map(key))
+  ranking = rank_by_trust(sources.map(source => source.trust))
+  numbering = numbered(key_lists, ranking)
+
+  anchors = arranging.anchors_of(numbering.chains, numbering.keys.size)
+  poll = Poll(numbering.chains, ranking.map(list => sources[list].trust), numbering.keys.size)
+  verdict = voting.amend(anchors, poll, numbering.keys.size)
+  var ruling = ruling_for(sources, key, key_lists, ranking, numbering, verdict.amended)
+  ruling.grounds = Grounds(poll, verdict.decisive, ruling.numbering.chains, ruling.ranks)
   ruling
 }
 
@@ -301,7 +325,8 @@ pub Overruled<T, K> is Iterator {
 
 // Returns the circle that an overruled precedence would have closed, or none if it isn't one that
 // was overruled. The circle starts with that precedence. Its other steps were all accepted, from
-// lists that are at least as trusted. Each call may read all of those lists.
+// lists that are at least as trusted. In a vote, each is at least as strong, and names its first
+// voter. Each call may read all the lists.
 pub fn Ruling.explain(self, overruled: Precedence<K>) -> Contradiction<K>? {
   claim (result is not none) == @is_overruled(overruled)
   claim if result is some(reason) { rules.is_reason(@outcome, overruled, reason.circle) }
@@ -316,9 +341,14 @@ pub fn Ruling.explain(self, overruled: Precedence<K>) -> Contradiction<K>? {
   }
 
   lost = Step { chain, before, after }
-  spans = explaining.way_back(lost, @numbering.chains, @ranks)
-  way = fairness.checked_way(@numbering.chains, @ranks, lost, spans)
-    else panic("the reason is real")
+  found = if @grounds is some(grounds) {
+    grounds.way_back(lost, @ranks)
+  } else {
+    spans = explaining.way_back(lost, @numbering.chains, @ranks)
+    fairness.checked_way(@numbering.chains, @ranks, lost, spans)
+  }
+
+  way = found else panic("the reason is real")
   circle = [@precedence(lost)] + way.map(step => @precedence(step))
   proof translating.way_translates(@outcome, @ranking, @numbering, @ranks, lost, way, circle)
   Contradiction { circle }

@@ -11,8 +11,15 @@ import ./polling { Poll, Strength }
 // The nodes that one chain has in a tangle, in its own order.
 type Part { chain: Size, nodes: List<Node> }
 
-// The chains have only their anchors. Some order respects all the chains that this returns.
-pub fn amend(chains: [Chain], poll: Poll, node_count: Size) -> List<Chain> {
+pub data Verdict {
+  // Some order respects all of these.
+  amended: List<Chain>,
+  // The precedences in tangles that were accepted when nothing yet implied them.
+  decisive: List<(Node, Node)>,
+}
+
+// The chains have only their anchors.
+pub fn amend(chains: [Chain], poll: Poll, node_count: Size) -> Verdict {
   // They're numbered from the last to the first.
   components = components_of(chains, node_count).map(component => -Int(component))
   var tangles = Map<Int, List<Part>>()
@@ -24,7 +31,7 @@ pub fn amend(chains: [Chain], poll: Poll, node_count: Size) -> List<Chain> {
     }
   }
 
-  var depths = List.filled(node_count, 0)
+  var depths = List.filled(node_count, 0), decisive = List<(Node, Node)>()
   for _, parts in tangles {
     var members = Map<Node, u32>()
     for part in parts {
@@ -32,15 +39,19 @@ pub fn amend(chains: [Chain], poll: Poll, node_count: Size) -> List<Chain> {
     }
 
     var closure = Closure(members.size)
+    nodes = members.keys()
     pairs = pairs_by_strength(parts, members, poll)
     for strength in reverse pairs.keys().sorted_by(strength => strength.weight()) {
-      for (before, after) in pairs[strength] { _ = closure.decide(before, after) }
+      for (before, after) in pairs[strength] {
+        if closure.decide(before, after) { decisive.push((nodes[before], nodes[after])) }
+      }
     }
 
     for node, member in members { depths[node] = closure.depth(member) }
   }
 
-  chains.map(chain => chain.sorted_by(node => (components[node], depths[node])))
+  amended = chains.map(chain => chain.sorted_by(node => (components[node], depths[node])))
+  Verdict { amended, decisive }
 }
 
 // Returns each precedence in a tangle once, by the numbers that `members` gives its nodes.

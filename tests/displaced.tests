@@ -17,9 +17,13 @@ test "a list keeps its earlier keys if it can, and a repeat is never displaced" 
 
 test "displaced keys are reported by trust, then by list, then in the list's order" {
   sources = sources_of(["deabc", "abcde", "baced", "edcba", ""], [0, 2, 1])
-  by_trust = weave.merge_by_trust(sources, letter => letter)
-  expect word(by_trust.order) == "abcde"
-  expect displaced(by_trust) == "2a 2d 0d 0e 3d 3c 3b 3a"
+  for outcome in [
+    weave.merge_by_trust(sources, key => key),
+    weave.merge_by_vote(sources, key => key),
+  ] {
+    expect word(outcome.order) == "abcde"
+    expect displaced(outcome) == "2a 2d 0d 0e 3d 3c 3b 3a"
+  }
 }
 
 test "every list of six keys has the model's displaced keys" {

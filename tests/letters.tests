@@ -22,6 +22,11 @@ pub fn ruling(lists: [Str]) -> Ruling<Char, Char> {
   weave.merge_by_trust(sources, letter => letter)
 }
 
+// A letter's key is its lower case.
+pub fn vote(lists: [Str], trusts: [Int] = []) -> Ruling<Char, Char> {
+  weave.merge_by_vote(sources_of(lists, trusts), letter => letter.lower_ascii())
+}
+
 pub fn settled(lists: [Str]) -> Text { word(ruling(lists).order) }
 
 // Writes "list 1 has a before b" as "1ab".

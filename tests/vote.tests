@@ -1,0 +1,160 @@
+import weave { Precedence, Ruling, Source }
+import ./letters { displaced, spelled, vote, word }
+import ./model { Small }
+
+fn losses(ruling: Ruling<Char, Char>) -> Text { spelled(ruling.overruled().list()) }
+
+fn reason(ruling: Ruling<Char, Char>, list: Size, before: Char, after: Char) -> Text? {
+  spelled((try ruling.explain(Precedence { list, before, after })).circle)
+}
+
+test "one odd sheet is outvoted by 39" {
+  lists = List.filled(1, "tabc") + List.filled(39, "abct")
+  ruling = vote(lists)
+  expect word(ruling.order) == "abct"
+  expect losses(ruling) == "0ta 0tb 0tc"
+  expect displaced(ruling) == "0t"
+  expect ruling.voters('a', 't').map(list => Int(list)) == List.filled_by(39, i => i + 1)
+  expect reason(ruling, 0, 't', 'a') == "0ta 1at"
+
+  by_trust = weave.merge_by_trust(letters.sources_of(lists), letter => letter)
+  expect word(by_trust.order) == "tabc"
+  expect displaced(by_trust) == List.filled_by(39, i => "{i + 1}t").join(" ")
+}
+
+test "a list votes once, and the earlier wins a tie" {
+  tied = vote(["ab", "BABA"])
+  expect word(tied.order) == "ab" and displaced(tied) == "1a"
+  outvoted = vote(["ab", "BABA", "BA"])
+  expect word(outvoted.order) == "ba" and displaced(outvoted) == "0b"
+}
+
+test "less trusted lists add nothing, even on a tie" {
+  ruling = vote(["ab", "ba", "ba", "ba", "ba"], [1, 1])
+  expect word(ruling.order) == "ab"
+  expect losses(ruling) == "1ba 2ba 3ba 4ba"
+  expect ruling.voters('b', 'a') == [1]
+  expect ruling.voters('a', 'a').is_empty() and ruling.voters('a', 'q').is_empty()
+}
+
+test "a circle is broken at its weakest step, and the others name their first voters" {
+  ruling = vote(["ca", "ca", "ab", "ab", "ab", "bc", "bc", "bc", "bc"])
+  expect word(ruling.order) == "abc"
+  expect losses(ruling) == "0ca 1ca"
+  expect reason(ruling, 1, 'c', 'a') == "1ca 2ab 5bc"
+}
+
+test "a majority loses to a circle of stronger majorities" {
+  ruling = vote(["abc", "bca", "cab"])
+  expect word(ruling.order) == "abc"
+  expect losses(ruling) == "1ca 1ba 2ca 2cb"
+  expect reason(ruling, 1, 'c', 'a') == "1ca 0ab 0bc"
+  expect reason(ruling, 2, 'c', 'a') == "2ca 0ab 0bc"
+  expect displaced(ruling) == "1a 2c"
+}
+
+test "of equally strong precedences, the one that gives an item a neighbor is kept" {
+  ruling = vote(["axb", "baz", "ba"])
+  expect word(ruling.order) == "xbaz"
+  expect losses(ruling) == "0ax 0ab"
+  expect displaced(ruling) == "0a"
+}
+
+test "lists that agree lose nothing" {
+  ruling = weave.merge_by_vote(
+    [
+      Source<Text> { items: ["id", "name", "email", "city"] },
+      Source<Text> { items: ["id", "name", "street", "city"] },
+    ],
+    name => name,
+  )
+
+  expect ruling.order == ["id", "name", "email", "street", "city"]
+  expect ruling.overruled().count() == 0 and ruling.displaced().is_empty()
+}
+
+test "a vote of no lists is empty" {
+  ruling = vote([])
+  expect ruling.order.is_empty() and losses(ruling) == "" and displaced(ruling) == ""
+}
+
+fn sources(lists: [List<Int>], trusts: [Int]) -> List<Source<Int>> {
+  List.filled_by(lists.size, i => Source { items: lists[i], trust: trusts[i] })
+}
+
+// Checks that all that the order breaks is reported, and has a circle that's strong enough.
+fn expect_fair_vote(lists: [List<Int>], trusts: [Int]) {
+  ruling = weave.merge_by_vote(sources(lists, trusts), key => key)
+  expect model.has_each_key_once(ruling.order, lists)
+
+  reported = ruling.overruled().list()
+  for i, list in lists {
+    own = reported.filter(lost => lost.list == i).map(lost => (lost.before, lost.after))
+    expect own.sorted() == model.broken(ruling.order, list).sorted()
+  }
+
+  for lost in reported {
+    least = model.strength(lists, trusts, (lost.before, lost.after))
+    circle = (ruling.explain(lost) else panic("every overruled precedence has a reason")).circle
+    expect circle[0] == lost and circle.last()?.after == lost.before
+    if lists.any(list => model.has_before(list, lost.after, lost.before))
+        and model.strength(lists, trusts, (lost.after, lost.before)) > least {
+      expect circle.size == 2
+    }
+
+    for i in 1..circle.size {
+      step = circle[i]
+      expect step.before == circle[i - 1].after
+      expect step.list == model.voters(lists, trusts, step.before, step.after).first()
+      expect model.strength(lists, trusts, (step.before, step.after)) >= least
+      expect model.has_before(ruling.order, step.before, step.after)
+    }
+  }
+}
+
+test "every three lists of four keys get a fair vote" {
+  set_time_limit(120s)
+  lists = model.all_lists(4)
+
+  // Renaming the keys turns any first list into one of these.
+  for size in 0..=4 {
+    first = List.filled_by(size, key => key)
+    for second in lists {
+      for third in lists { expect_fair_vote([first, second, third], [0, 0, 0]) }
+    }
+  }
+}
+
+test "any lists get a fair vote" (given: List<(List<Small>, Small)>) {
+  expect_fair_vote(model.widened(given.map(each => each.0)), given.map(each => each.1 / 3))
+}
+
+test "lists that mostly agree get a fair vote" (seed: u64, moves: Small, trusts: [Small; 6]) {
+  expect_fair_vote(model.sampled_lists(seed, 6, 24, 3 * moves), trusts.map(trust => trust / 4))
+}
+
+test "lists that agree get the order that they get by trust" (seed: u64, trusts: [Small; 16]) {
+  for lists in [model.sampled_lists(seed, 6, 24, 0), model.short_lists(seed, 0)] {
+    given = sources(lists, trusts.map(trust => trust / 3))
+    expect weave.merge_by_vote(given, key => key).order
+      == weave.merge_by_trust(given, key => key).order
+  }
+}
+
+test "adding less trusted lists never changes what the others lose among their shared keys" {
+  for seed in 0..600 {
+    lists = model.sampled_lists(u64(seed), 6, 4 + seed % 20, seed % 13)
+    for added in 1..=4 {
+      // The less trusted lists come first, where they'd win a tie.
+      given =
+        sources(lists, List.filled_by(6, i => if i < added { -1 } else { i % (1 + seed % 3) }))
+      with_all = weave.merge_by_vote(given, key => key).order
+      without = weave.merge_by_vote(given[added..], key => key).order
+      for list in lists[added..] {
+        shared = list.filter(key => model.is_shared(key, lists[added..]))
+        expect model.broken(with_all, shared) == model.broken(without, shared)
+        expect model.respects(with_all, list) == model.respects(without, list)
+      }
+    }
+  }
+}
