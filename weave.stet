@@ -203,7 +203,12 @@ pub fn merge_by_vote<T: Copy, K: Key + Copy + Owned>(
   poll = Poll(numbering.chains, ranking.map(list => sources[list].trust), numbering.keys.size)
   verdict = voting.amend(anchors, poll, numbering.keys.size)
   var ruling = ruling_for(sources, key, key_lists, ranking, numbering, verdict.amended)
-  ruling.grounds = Grounds(poll, verdict.decisive, ruling.numbering.chains, ruling.ranks)
+  grounds = Grounds(poll, verdict.decisive, ruling.numbering.chains, ruling.ranks)
+  if not grounds.is_fair(ruling.numbering.chains, ruling.ranks) {
+    panic("a precedence is outvoted only by a circle that's at least as strong")
+  }
+
+  ruling.grounds = grounds
   ruling
 }
 

@@ -1,7 +1,8 @@
 // The accepted precedences that a vote's losses would have closed circles with.
 
 import graph { Graph }
-import ./chains { Chain, Node, Step }
+import ./chains { Chain, Node, Step, ranks_in }
+import ./overruling { BrokenSteps }
 import ./polling { Poll, Strength }
 
 type Link { after: Node, strength: Strength }
@@ -32,6 +33,52 @@ pub fn Grounds.new(
   }
 
   Grounds { poll, links }
+}
+
+// Says that accepted precedences, each at least this strong, lead to a node from `start`.
+type Arrival { start: Node, strength: Strength }
+
+// Checks that each precedence that the order breaks would close a circle with accepted ones that
+// are at least as strong. If links are missing, a fair order may be refused, but an unfair one
+// still can't pass.
+pub fn Grounds.is_fair(self, chains: [Chain], ranks: [Int]) -> Bool {
+  order = ranks_in(ranks)
+  var losses = BrokenSteps(chains, ranks), arrivals: List<Arrival?> = List.filled(ranks.size, none)
+  while losses.next() is some(lost) {
+    if @poll.first_voter(lost.before, lost.after) != lost.chain { continue }
+    least = @poll.strength(lost.before, lost.after) else panic("the chain states it")
+    if @accepted_step(lost.after, lost.before, least, ranks) is not none { continue }
+
+    // A chain's losses to one node come together, with the farthest first, so they share a sweep.
+    if has_arrived(arrivals[lost.before], lost.after, least) { continue }
+    @sweep(lost.after, order[ranks[lost.after]..ranks[lost.before]], ranks, edit arrivals)
+    if not has_arrived(arrivals[lost.before], lost.after, least) { return false }
+  }
+
+  true
+}
+
+fn has_arrived(arrival: Arrival?, start: Node, least: Strength) -> Bool {
+  arrival is some(known) and known.start == start and known.strength.is_at_least(least)
+}
+
+// Finds the strongest ways from `start` through a window of the order.
+fn Grounds.sweep(self, start: Node, window: [Node], ranks: [Int], edit arrivals: List<Arrival?>) {
+  for node in window {
+    arrival = arrivals[node]
+    if node != start and arrival?.start != start { continue }
+    for link in @links[node] {
+      var weakest = link.strength
+      if node != start and arrival is some(via) and weakest.is_at_least(via.strength) {
+        weakest = via.strength
+      }
+
+      if has_arrived(arrivals[link.after], start, weakest) { continue }
+      if ranks[node] < ranks[link.after] {
+        arrivals[link.after] = Arrival { start, strength: weakest }
+      }
+    }
+  }
 }
 
 // Returns accepted steps from the lost one's `after` back to its `before`, each at least as strong.

@@ -87,6 +87,15 @@ pub fn strength(lists: [List<Int>], trusts: [Int], pair: (Int, Int)) -> (Int, In
   (trusts[own[0]], own.size, -own[0])
 }
 
+// The rule on overruling in a vote.
+pub fn is_fair_vote(order: [Int], lists: [List<Int>], trusts: [Int]) -> Bool {
+  accepted = lists.flat_map(list => kept(order, list))
+  lists.flat_map(list => broken(order, list)).all(lost => {
+    least = strength(lists, trusts, lost)
+    leads_to(accepted.filter(pair => strength(lists, trusts, pair) >= least), lost.1, lost.0)
+  })
+}
+
 // Returns the precedences that close no circle with those before them, from the strongest down.
 // Equally strong ones are tried from the end of their first voter.
 pub fn ranked_pairs(lists: [List<Int>], trusts: [Int]) -> List<(Int, Int)> {
