@@ -36,6 +36,7 @@ test "a ruling keeps the first item of the most trusted list with each key" (
   lists = tagged(model.widened(given.map(source => source.0)))
   trusts = given.map(source => source.1 / 2 - 1)
   sources = List.filled_by(lists.size, i => Source { items: lists[i], trust: trusts[i] })
-  order = weave.merge_by_trust(sources, item => item.key).order
-  expect_first_items(order, model.ranking(trusts).map(list => lists[list]))
+  ranked = model.ranking(trusts).map(list => lists[list])
+  expect_first_items(weave.merge_by_trust(sources, item => item.key).order, ranked)
+  expect_first_items(weave.merge_by_vote(sources, item => item.key).order, ranked)
 }

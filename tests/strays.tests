@@ -12,6 +12,10 @@ fn ruled(lists: [List<Int>]) -> List<Int> {
   weave.merge_by_trust(lists.map(items => Source { items }), key => key).order
 }
 
+fn voted(lists: [List<Int>]) -> List<Int> {
+  weave.merge_by_vote(lists.map(items => Source { items }), key => key).order
+}
+
 // Adds a list for each key, so that none of them is a stray.
 fn all_shared(lists: [List<Int>]) -> List<List<Int>> {
   lists + model.distinct(lists.flat_map(list => list)).map(key => List.filled(1, key))
@@ -81,13 +85,18 @@ test "each of many strays is beside a neighbor, if that's fair and there's room"
 
 // Tries every fair way to add the strays to the order. Taking a stray out of a fair order leaves a
 // fair one, so they can be added one at a time.
-fn most_beside_neighbors(order: [Int], strays: [Int], lists: [List<Int>]) -> Int? {
-  if not model.is_fair(order, lists.map(list => list.filter(key => order.has(key)))) { return none }
+fn most_beside_neighbors(
+  order: [Int],
+  strays: [Int],
+  lists: [List<Int>],
+  is_fair: fn([Int], [List<Int>]) -> Bool,
+) -> Int? {
+  if not is_fair(order, lists.map(list => list.filter(key => order.has(key)))) { return none }
   next = strays.first() else return model.count_beside_neighbors(order, lists)
   places = List.filled_by(order.size + 1, place => place)
   places
     .filter_map(place => {
-      most_beside_neighbors(order[..place] + [next] + order[place..], strays[1..], lists)
+      most_beside_neighbors(order[..place] + [next] + order[place..], strays[1..], lists, is_fair)
     })
     .max()
 }
@@ -115,14 +124,33 @@ test "no fair way to place the strays has more of them beside a neighbor" {
     lists = crowded_lists(u64(seed), strays)
     order = ruled(lists)
     expect model.count_beside_neighbors(order, lists)
-      == most_beside_neighbors(order.filter(key => key < stray), strays, lists)
+      == most_beside_neighbors(order.filter(key => key < stray), strays, lists, model.is_fair)
+  }
+}
+
+test "in a vote too, no fair way to place the strays has more of them beside a neighbor" {
+  set_time_limit(120s)
+  strays = List.filled_by(4, i => stray + i)
+  for seed in 0..1000 {
+    lists = crowded_lists(u64(seed), strays)
+    order = voted(lists)
+    most = most_beside_neighbors(
+      order.filter(key => key < stray),
+      strays,
+      lists,
+      (rival, parts) => { model.is_fair_vote(rival, parts, parts.map(_ => 0)) },
+    )
+
+    expect model.count_beside_neighbors(order, lists) == most
   }
 }
 
 test "a row of strays is never parted" (seed: u64, moves: Small) {
-  order = ruled(lists_with_strays(seed, 2 * moves, 2))
-  for key in order.filter(key => key >= stray and key % 2 == 0) {
-    expect are_side_by_side(order, key + 1, key)
+  lists = lists_with_strays(seed, 2 * moves, 2)
+  for order in [ruled(lists), voted(lists)] {
+    for key in order.filter(key => key >= stray and key % 2 == 0) {
+      expect are_side_by_side(order, key + 1, key)
+    }
   }
 }
 
