@@ -32,6 +32,24 @@ fn with_moved_columns(take sheets: Sheets, every_nth: Int, edit rng: random.Rng)
   sheets
 }
 
+fn with_swapped_columns(take sheets: Sheets, edit rng: random.Rng) -> Sheets {
+  for edit sheet in sheets {
+    for _ in 0..10 {
+      at = rng.below(sheet.size - 1)
+      sheet.swap(at, at + 1)
+    }
+  }
+
+  sheets
+}
+
+// The first sheet has its total in front, and the others have it last.
+fn with_totals(take sheets: Sheets) -> Sheets {
+  sheets[0].insert(0, "total")
+  for edit sheet in sheets[1..] { sheet.push("total") }
+  sheets
+}
+
 fn shuffled(take sheets: Sheets, edit rng: random.Rng) -> Sheets {
   for edit sheet in sheets { rng.shuffle(edit sheet) }
   sheets
@@ -65,12 +83,26 @@ fn measure(label: Str, sheets: Sheets) {
   settled = Clock.monotonic()
   reason = if ruling.overruled().first() is some(lost) { ruling.explain(lost) } else { none }
   explained = Clock.monotonic()
+  displaced = ruling.displaced()
+  listed = Clock.monotonic()
 
   Console.print("{label}: {outcome}")
   Console.print("  merge {(merged - start).ms()} ms, merge_by_trust {(settled - merged).ms()} ms")
   if reason is not none {
     Console.print("  first reason {(explained - settled).ms()} ms")
   }
+
+  Console.print("  {displaced.size} displaced, listed in {(listed - explained).ms()} ms")
+  if listed - explained > 5s { panic("listing what's displaced has become far slower") }
+}
+
+fn measure_vote(label: Str, sheets: Sheets) {
+  sources = sheets.map(items => Source { items })
+  start = Clock.monotonic()
+  ruling = weave.merge_by_vote(sources, name => name)
+  time = Clock.monotonic() - start
+  Console.print("{label}: merge_by_vote {time.ms()} ms, {ruling.displaced().size} displaced")
+  if time > 15s { panic("a vote has become far slower") }
 }
 
 fn main() {
@@ -89,4 +121,12 @@ fn main() {
   measure("100,000 lists of 30, a few with a column moved", with_moved_columns(many, 100, edit rng))
   measure("10,000 random pairs", random_pairs(10_000, edit rng))
   measure("10,000 pairs in one ring", ring_of_pairs(10_000, edit rng))
+
+  measure_vote("40 sheets of 500, shuffled", shuffled(agreeing(40, 555, edit rng), edit rng))
+  measure_vote("40 full sheets that agree", wide)
+  measure_vote("40 full sheets, each with ten swaps", with_swapped_columns(wide, edit rng))
+  measure_vote("40 full sheets, one with a column moved right across", with_totals(wide))
+  measure_vote("40 full sheets, each with a column moved", with_moved_columns(wide, 1, edit rng))
+  measure_vote("100,000 lists of 30 that agree", many)
+  measure_vote("10,000 lists of 30, shuffled", shuffled(many[..10_000], edit rng))
 }

@@ -1,7 +1,9 @@
 // Settles contradictions by ranked pairs: from the strongest precedence down, each is accepted
 // unless those before it imply the opposite.
 //
-// That's quadratic, so it's only done within a *tangle*, whose nodes circles lead among.
+// That's quadratic, and seldom needed. A precedence is *beaten* if its exact opposite is stronger,
+// and then it's never accepted. The others always are, unless they form circles among themselves.
+// The nodes of such circles make up *tangles*, and only the pairs within those have to be ranked.
 
 import ./amending { components_of }
 import ./chains { Chain, Node }
@@ -20,8 +22,7 @@ pub data Verdict {
 
 // The chains have only their anchors.
 pub fn amend(chains: [Chain], poll: Poll, node_count: Size) -> Verdict {
-  // They're numbered from the last to the first.
-  components = components_of(chains, node_count).map(component => -Int(component))
+  components = unbeaten_components(chains, poll, node_count)
   var tangles = Map<Int, List<Part>>()
   for chain, nodes in chains {
     sorted = nodes.sorted_by(node => components[node])
@@ -52,6 +53,35 @@ pub fn amend(chains: [Chain], poll: Poll, node_count: Size) -> Verdict {
 
   amended = chains.map(chain => chain.sorted_by(node => (components[node], depths[node])))
   Verdict { amended, decisive }
+}
+
+// Gives the nodes of a tangle the same number. Other unbeaten precedences lead to a higher one.
+//
+// It runs an insertion sort on each chain, which only swaps beaten pairs. Afterward, nodes that are
+// side by side are unbeaten, and every unbeaten pair is still in order. Another sort wouldn't do,
+// since a can beat b and b beat c without a beating c.
+fn unbeaten_components(chains: [Chain], poll: Poll, node_count: Size) -> List<Int> {
+  components = components_of(chains, node_count)
+  var sizes = List.filled(node_count, 0), sorted = copy chains
+  for component in components { sizes[component] += 1 }
+  for edit nodes in sorted {
+    for last in 1..nodes.size {
+      // Each chain counts the votes again, so with many chains and few nodes, ranking is quicker.
+      if sizes[components[nodes[last]]] < chains.size { continue }
+      for at in reverse 0..last {
+        (before, after) = (nodes[at], nodes[at + 1])
+        if components[before] != components[after] or not is_beaten(before, after, poll) { break }
+        nodes.swap(at, at + 1)
+      }
+    }
+  }
+
+  components_of(sorted, node_count).map(component => -Int(component))
+}
+
+fn is_beaten(before: Node, after: Node, poll: Poll) -> Bool {
+  opposite = poll.strength(after, before) else return false
+  opposite.is_at_least(poll.strength(before, after) else panic("the chain states it"))
 }
 
 // Returns each precedence in a tangle once, by the numbers that `members` gives its nodes.
