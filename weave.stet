@@ -386,10 +386,31 @@ pub Displaced<K: Shown> is Shown {
 // Given a choice, a list keeps its first key if it can, then its second, and so on. The most
 // trusted list comes first, or on a tie the earlier, and each list's keys are in its own order.
 pub fn Ruling.displaced(self) -> List<Displaced<K>> {
+  claim every each in result { each.list < @outcome.lists.size }
+  claim every list, keys in @outcome.lists {
+    rules.are_displaced(@outcome.order, keys, rules.reported_for(result, list))
+  }
+
   var report = List<Displaced<K>>()
   for chain, list in @ranking {
+    invariant every each in report { @ranking[..chain].has(each.list) }
+    invariant every done in @ranking[..chain] {
+      rules.are_displaced(@outcome.order, @outcome.lists[done], rules.reported_for(report, done))
+    }
+
     nodes = displacing.displaced(@numbering.chains[chain], @ranks)
-    report.append(nodes.map(node => Displaced { list, key: @numbering.keys[node] }))
+    own = nodes.map(node => Displaced { list, key: @numbering.keys[node] })
+    proof translating.displaced_translates(
+      @outcome,
+      @ranking,
+      @numbering,
+      @ranks,
+      chain,
+      nodes,
+      own.map(each => each.key),
+    )
+    proof rules.report_grows(report, own, list)
+    report.append(own)
   }
 
   report

@@ -1,6 +1,6 @@
 // The promises that the claims make, in terms of the caller's keys. Nothing here ever runs.
 
-import ../weave { Precedence }
+import ../weave { Displaced, Precedence }
 
 // Only a key's first place in a list counts.
 pub spec fn puts_before<K: Equal + Exact>(list: [K], before: K, after: K) -> Bool {
@@ -112,6 +112,29 @@ pub spec fn respects_down_to<K: Equal + Owned>(order: [K], outcome: Outcome<K>, 
   }
 }
 
+pub spec fn respects_without<K: Equal + Exact>(order: [K], list: [K], taken: [K]) -> Bool {
+  every before in list {
+    every after in list {
+      if puts_before(list, before, after) and not taken.has(before) and not taken.has(after) {
+        puts_before(order, before, after)
+      }
+    }
+  }
+}
+
+// Says that the order respects what's left of the list, and that taking fewer keys wouldn't do.
+pub spec fn are_displaced<K: Equal + Owned>(order: [K], list: [K], taken: [K]) -> Bool {
+  opaque
+
+  respects_without(order, list, taken) and every other: [K] {
+    if respects_without(order, list, other) { taken.size <= other.size }
+  }
+}
+
+pub spec fn reported_for<K: Owned>(report: [Displaced<K>], list: Int) -> [K] {
+  report.filter(each => each.list == list).map(each => each.key)
+}
+
 pub proof fn circle_rules_out<K: Equal + Owned>(
   order: [K],
   circle: [Precedence<K>],
@@ -174,5 +197,18 @@ proof fn list_loses_nothing<K: Equal + Owned>(outcome: Outcome<K>, list: Size, a
     } by {
       if is_circle(circle, outcome.lists) { circle_rules_out(any_order, circle, outcome.lists) }
     }
+  }
+}
+
+pub proof fn report_grows<K: Equal + Owned>(
+  report: [Displaced<K>],
+  more: [Displaced<K>],
+  list: Size,
+) {
+  require every each in report { each.list != list }
+  require every each in more { each.list == list }
+  claim reported_for(report + more, list) == more.map(each => each.key)
+  claim every other: Size {
+    other == list or reported_for(report + more, other) == reported_for(report, other)
   }
 }

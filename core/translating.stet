@@ -3,7 +3,8 @@
 
 import ../weave { Precedence }
 import ./chains { Node, Step }
-import ./numbering { Numbering }
+import ./displacing { leaves_longest_rise, leaves_rise }
+import ./numbering { Numbering, spells }
 import ./ranking { is_ranking }
 import ./rules { Outcome, puts_before }
 import ./ways
@@ -189,4 +190,52 @@ proof fn loss_has_reason<K: Key + Copy + Owned>(
 
     way_translates(outcome, ranking, numbering, ranks, step, way, circle)
   }
+}
+
+pub proof fn displaced_translates<K: Key + Copy + Owned>(
+  outcome: Outcome<K>,
+  ranking: [Size],
+  numbering: Numbering<K>,
+  ranks: [Int],
+  chain: Int,
+  nodes: [Node],
+  taken: [K],
+) {
+  require translates(outcome, ranking, numbering, ranks), 0 <= chain < ranking.size
+  require leaves_longest_rise(numbering.chains[chain], ranks, nodes), taken.size == nodes.size
+  require every i, node in nodes { numbering.keys.get(node) == taken[i] }
+  claim rules.are_displaced(outcome.order, outcome.lists[ranking[chain]], taken)
+
+  spec list = outcome.lists[ranking[chain]]
+  spec own = numbering.chains[chain]
+  prove every node in nodes { taken.has(numbering.keys[node]) }
+  rise_translates(outcome.order, list, numbering.keys, own, ranks, nodes, taken)
+  prove every other: [K] {
+    if rules.respects_without(outcome.order, list, other) { taken.size <= other.size }
+  } by {
+    spec others = other.map(key => numbering.keys.find(key) else -1)
+    prove every node in own {
+      if other.has(numbering.keys[node]) { others.has(node) }
+    } by {
+      if other.find(numbering.keys[node]) is some(at) { prove others[at] == node }
+    }
+
+    rise_translates(outcome.order, list, numbering.keys, own, ranks, others, other)
+  }
+}
+
+proof fn rise_translates<K: Key + Copy + Owned>(
+  order: [K],
+  list: [K],
+  keys: [K],
+  chain: [Node],
+  ranks: [Int],
+  nodes: [Node],
+  taken: [K],
+) {
+  require spells(chain, keys, list)
+  require every node, key in keys { node < ranks.size and order.find(key) == ranks[node] }
+  require every node in chain { nodes.has(node) == taken.has(keys[node]) }
+  claim if leaves_rise(chain, ranks, nodes) { rules.respects_without(order, list, taken) }
+  claim if rules.respects_without(order, list, taken) { leaves_rise(chain, ranks, nodes) }
 }
