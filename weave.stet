@@ -129,7 +129,7 @@ pub type Ruling<T, K: Key + Copy + Owned> {
   // The same ruling in terms of the caller's keys, which is what the claims are about.
   outcome: ProofOnly<Outcome<K>>,
 }
-  claim translates(@outcome, @ranking, @numbering, @ranks)
+  claim translates(@outcome, @ranking, @numbering, @ranks) and @trusts == @outcome.trusts
 
 // Like `merge`, but where lists contradict one another, the more trusted one wins. Of equally
 // trusted lists, the earlier one does. Each key's item comes from the winner among those with it.
@@ -362,10 +362,38 @@ pub fn Ruling.explain(self, overruled: Precedence<K>) -> Contradiction<K>? {
 // Returns the most trusted of the lists that have one key before the other, lowest number first.
 // Each call may read all the lists.
 pub fn Ruling.voters(self, before: K, after: K) -> List<Size> {
+  claim rules.are_voters(
+    @outcome.lists,
+    @outcome.trusts,
+    result.map(list => Int(list)),
+    before,
+    after,
+  )
+
   first = @numbering.node_of(before) else return []
   second = @numbering.node_of(after) else return []
   var voters = List<Size>()
   for chain, list in @ranking {
+    invariant every voter in voters {
+      @ranking[..chain].has(voter) and rules.is_voter(@outcome.lists, @trusts, voter, before, after)
+    }
+
+    invariant every done in @ranking[..chain] {
+      if rules.puts_before(@outcome.lists[done], before, after) {
+        voters.has(done) or (voters.size > 0 and @trusts[done] < @trusts[voters[0]])
+      }
+    }
+
+    invariant voters.strictly_sorted((a, b) => a < b)
+
+    proof translating.step_translates(
+      @outcome,
+      @ranking,
+      @numbering,
+      @ranks,
+      Step { chain, before: first, after: second },
+      Precedence { list, before, after },
+    )
     if voters.first() is some(voter) and @trusts[list] < @trusts[voter] { continue }
     if explaining.positions_of(@numbering.chains[chain], first, second) is not none {
       voters.push(list)

@@ -1,5 +1,7 @@
 // The terms that the algorithms share. They work on numbers, and never see the caller's items.
 
+import ./ways { are_chains }
+
 // Stands for one distinct key. Nodes are numbered from 0.
 pub type Node = Int
 
@@ -16,12 +18,48 @@ pub data Span { chain: Size, start: Size, end: Size }
 
 // Returns the places where each node appears, in the order of the chains.
 pub fn places_by_node(chains: [Chain], node_count: Size) -> List<List<Place>> {
+  claim result.size == node_count
+  claim if are_chains(chains, node_count) {
+    every node, own in result { are_places(own, node, chains, chains.size) }
+  }
+
   var places = List.filled(node_count, List<Place>())
   for chain, nodes in chains {
-    for position, node in nodes { places[node].push(Place { chain, position }) }
+    invariant if are_chains(chains, node_count) {
+      every node, own in places { are_places(own, node, chains, chain) }
+    }
+
+    for position, node in nodes {
+      invariant if are_chains(chains, node_count) {
+        every other, own in places {
+          are_places(
+            own,
+            other,
+            chains,
+            if nodes.find(other) is some(at) and at >= position { chain } else { chain + 1 },
+          )
+        }
+      }
+
+      places[node].push(Place { chain, position })
+    }
   }
 
   places
+}
+
+// Says that these are the node's places in the first `count` chains, in the order of the chains.
+pub spec fn are_places(places: [Place], node: Node, chains: [Chain], count: Int) -> Bool {
+  count <= chains.size
+    and (every place in places {
+      place.chain < count and chains[place.chain].find(node) == place.position
+    })
+    and (every chain in 0..count {
+      if chains[chain].has(node) {
+        any place in places { place.chain == chain }
+      }
+    })
+    and places.strictly_sorted((a, b) => a.chain < b.chain)
 }
 
 // Says for each node whether more than one chain has it.

@@ -112,6 +112,49 @@ pub spec fn respects_down_to<K: Equal + Owned>(order: [K], outcome: Outcome<K>, 
   }
 }
 
+// Says that the list has one key before the other, and that no more trusted list does.
+pub spec fn is_voter<K: Equal + Exact>(
+  lists: [List<K>],
+  trusts: [Int],
+  list: Int,
+  before: K,
+  after: K,
+) -> Bool {
+  0 <= list < lists.size
+    and lists.size == trusts.size
+    and puts_before(lists[list], before, after)
+    and (every rival, keys in lists {
+      if puts_before(keys, before, after) { trusts[rival] <= trusts[list] }
+    })
+}
+
+pub spec fn voters<K: Equal + Exact>(
+  lists: [List<K>],
+  trusts: [Int],
+  before: K,
+  after: K,
+) -> [Int] {
+  opaque
+
+  claim are_voters(lists, trusts, result, before, after)
+
+  range_list(0, lists.size).filter(list => is_voter(lists, trusts, list, before, after))
+}
+
+pub spec fn are_voters<K: Equal + Exact>(
+  lists: [List<K>],
+  trusts: [Int],
+  found: [Int],
+  before: K,
+  after: K,
+) -> Bool {
+  (every list in found { is_voter(lists, trusts, list, before, after) })
+    and (every list in 0..lists.size {
+      if is_voter(lists, trusts, list, before, after) { found.has(list) }
+    })
+    and found.strictly_sorted((a, b) => a < b)
+}
+
 pub spec fn respects_without<K: Equal + Exact>(order: [K], list: [K], taken: [K]) -> Bool {
   every before in list {
     every after in list {
@@ -211,4 +254,17 @@ pub proof fn report_grows<K: Equal + Owned>(
   claim every other: Size {
     other == list or reported_for(report + more, other) == reported_for(report, other)
   }
+}
+
+pub proof fn voters_are_unique<K: Equal + Exact>(
+  lists: [List<K>],
+  trusts: [Int],
+  found: [Int],
+  before: K,
+  after: K,
+) {
+  require are_voters(lists, trusts, found, before, after)
+  claim voters(lists, trusts, before, after) == found
+
+  same_members_sorted(found, voters(lists, trusts, before, after), (a, b) => a < b)
 }

@@ -58,8 +58,11 @@ pub spec fn is_fair_to(chains: [Chain], ranks: [Int], chain: Int) -> Bool {
 // Says that each chain's nodes are all different, and have a place in the order. Claims have this
 // as a condition, since every user's release would have to prove a pub function's `proved require`.
 pub spec fn is_ranked(chains: [Chain], ranks: [Int]) -> Bool {
-  (every rank in ranks { 0 <= rank < ranks.size })
-    and (every chain in chains { is_chain(chain, ranks.size) })
+  (every rank in ranks { 0 <= rank < ranks.size }) and are_chains(chains, ranks.size)
+}
+
+pub spec fn are_chains(chains: [Chain], node_count: Int) -> Bool {
+  every chain in chains { is_chain(chain, node_count) }
 }
 
 pub spec fn is_chain(chain: [Node], node_count: Int) -> Bool {
