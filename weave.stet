@@ -130,6 +130,11 @@ pub type Ruling<T, K: Key + Copy + Owned> {
   outcome: ProofOnly<Outcome<K>>,
 }
   claim translates(@outcome, @ranking, @numbering, @ranks) and @trusts == @outcome.trusts
+  claim if @grounds is some(grounds) {
+    translating.is_poll_for(grounds.poll, @outcome, @ranking, @numbering)
+  }
+
+pub spec fn Ruling.is_by_vote(self) -> Bool { @grounds is not none }
 
 // Like `merge`, but where lists contradict one another, the more trusted one wins. Of equally
 // trusted lists, the earlier one does. Each key's item comes from the winner among those with it.
@@ -146,6 +151,7 @@ pub fn merge_by_trust<T: Copy, K: Key + Copy + Owned>(
   }
 
   claim result.outcome == Outcome { lists: given, trusts, order: result.order.map(key) }
+  claim not result.is_by_vote()
 
   // A precedence is overruled only when it would close a circle with those that were accepted.
   claim rules.is_fair(result.outcome)
@@ -195,6 +201,26 @@ pub fn merge_by_vote<T: Copy, K: Key + Copy + Owned>(
   sources: [Source<T>],
   key: pure fn(T) -> K,
 ) -> Ruling<T, K> {
+  spec given = sources.map(source => source.items.map(key))
+  spec trusts = sources.map(source => source.trust)
+
+  claim rules.has_each_key_once(result.order.map(key), given)
+  claim every item in result.order {
+    rules.stands_for(item, key(item), sources.map(source => source.items), given, trusts)
+  }
+
+  claim result.outcome == Outcome { lists: given, trusts, order: result.order.map(key) }
+  claim result.is_by_vote()
+
+  // A precedence is overruled only for a circle of accepted ones that are each at least as strong.
+  claim rules.is_fair_vote(result.outcome)
+
+  claim every any_order: [K] {
+    if rules.respects_all(any_order, given) { rules.respects_all(result.order.map(key), given) }
+  } by {
+    rules.agreement_is_never_outvoted(result.outcome, any_order)
+  }
+
   key_lists = sources.map(source => source.items.map(key))
   ranking = rank_by_trust(sources.map(source => source.trust))
   numbering = numbered(key_lists, ranking)
@@ -208,6 +234,9 @@ pub fn merge_by_vote<T: Copy, K: Key + Copy + Owned>(
     panic("a precedence is outvoted only by a circle that's at least as strong")
   }
 
+  proof translating.vote_translates(
+    ruling.outcome, ruling.ranking, ruling.numbering, ruling.ranks, grounds.poll,
+  )
   ruling.grounds = grounds
   ruling
 }
@@ -248,6 +277,8 @@ fn ruling_for<T: Copy, K: Key + Copy + Owned>(
   claim rules.has_each_key_once(result.order.map(key), key_lists)
   claim every item in result.order { rules.stands_for(item, key(item), lists, key_lists, trusts) }
   claim result.outcome == Outcome { lists: key_lists, trusts, order: result.order.map(key) }
+  claim result.ranking == old ranking and result.numbering.chains == (old numbering).chains
+  claim not result.is_by_vote()
 
   order = arranging.arrange(numbering.chains, amended, numbering.keys.size) catch _ {
     panic("amended chains agree with one another")
@@ -334,7 +365,13 @@ pub Overruled<T, K> is Iterator {
 // voter. Each call may read all the lists.
 pub fn Ruling.explain(self, overruled: Precedence<K>) -> Contradiction<K>? {
   claim (result is not none) == @is_overruled(overruled)
-  claim if result is some(reason) { rules.is_reason(@outcome, overruled, reason.circle) }
+  claim if result is some(reason) {
+    if @is_by_vote() {
+      rules.is_vote_reason(@outcome, overruled, reason.circle)
+    } else {
+      rules.is_reason(@outcome, overruled, reason.circle)
+    }
+  }
 
   proof translating.losses_translate(@outcome, @ranking, @numbering, @ranks)
   chain = try @ranking.find(overruled.list)
@@ -355,7 +392,16 @@ pub fn Ruling.explain(self, overruled: Precedence<K>) -> Contradiction<K>? {
 
   way = found else panic("the reason is real")
   circle = [@precedence(lost)] + way.map(step => @precedence(step))
-  proof translating.way_translates(@outcome, @ranking, @numbering, @ranks, lost, way, circle)
+  proof {
+    if @grounds is some(grounds) {
+      translating.strong_way_translates(
+        @outcome, @ranking, @numbering, @ranks, grounds.poll, lost, way, circle,
+      )
+    } else {
+      translating.way_translates(@outcome, @ranking, @numbering, @ranks, lost, way, circle)
+    }
+  }
+
   Contradiction { circle }
 }
 

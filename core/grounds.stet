@@ -2,13 +2,23 @@
 
 import graph { Graph }
 import ./chains { Chain, Node, Step, ranks_in }
+import ./outvoting { is_outvoted, is_strong, is_strong_way, leads }
 import ./overruling { BrokenSteps }
 import ./polling { Poll, Strength }
+import ./rules
+import ./ways { is_broken, is_forward, is_ranked }
 
 type Link { after: Node, strength: Strength }
 
 // Nearly every pair may be accepted, so `links` has only enough from each node to imply the rest.
-pub type Grounds { poll: Poll, links: List<List<Link>> }
+pub type Grounds { pub readonly poll: Poll, links: List<List<Link>> }
+  claim are_counted(@links, @poll)
+
+spec fn are_counted(links: [List<Link>], poll: Poll) -> Bool {
+  not poll.is_sound() or every before, own in links {
+    every link in own { poll.has_strength(before, link.after, link.strength) }
+  }
+}
 
 // `decisive` has the precedences that settled the tangles, and `ranks` is the final order.
 pub fn Grounds.new(
@@ -17,6 +27,8 @@ pub fn Grounds.new(
   chains: [Chain],
   ranks: [Int],
 ) -> Grounds {
+  claim identical(result.poll, old poll)
+
   // A circle through a node that's in only one chain goes along that chain, as it was rearranged.
   var pairs = Set.of(decisive)
   for chain in chains {
@@ -27,6 +39,8 @@ pub fn Grounds.new(
 
   var links = List.filled(ranks.size, List<Link>())
   for (before, after) in pairs {
+    invariant are_counted(links, poll)
+
     if poll.strength(before, after) is some(strength) {
       links[before].push(Link { after, strength })
     }
@@ -38,21 +52,67 @@ pub fn Grounds.new(
 // Says that accepted precedences, each at least this strong, lead to a node from `start`.
 type Arrival { start: Node, strength: Strength }
 
+spec fn are_real(arrivals: [Arrival?], poll: Poll, ranks: [Int]) -> Bool {
+  not poll.is_sound() or every node, arrival in arrivals {
+    if arrival is some(known) { leads(poll, ranks, known.strength, known.start, node) }
+  }
+}
+
 // Checks that each precedence that the order breaks would close a circle with accepted ones that
 // are at least as strong. If links are missing, a fair order may be refused, but an unfair one
 // still can't pass.
 pub fn Grounds.is_fair(self, chains: [Chain], ranks: [Int]) -> Bool {
+  spec is_sound = @poll.is_sound() and @poll.chains == chains and is_ranked(chains, ranks)
+
+  claim if result and is_sound {
+    every step: Step {
+      if is_broken(chains, ranks, step) { is_outvoted(@poll, ranks, step.before, step.after) }
+    }
+  }
+
   order = ranks_in(ranks)
   var losses = BrokenSteps(chains, ranks), arrivals: List<Arrival?> = List.filled(ranks.size, none)
   while losses.next() is some(lost) {
+    invariant losses.chains == chains and losses.ranks == ranks
+    invariant are_real(arrivals, @poll, ranks)
+    invariant if is_sound {
+      every step: Step {
+        if is_broken(chains, ranks, step) and @poll.is_first(step) {
+          losses.is_pending(step) or is_outvoted(@poll, ranks, step.before, step.after)
+        }
+      }
+    }
+
     if @poll.first_voter(lost.before, lost.after) != lost.chain { continue }
     least = @poll.strength(lost.before, lost.after) else panic("the chain states it")
-    if @accepted_step(lost.after, lost.before, least, ranks) is not none { continue }
+    if @accepted_step(lost.after, lost.before, least, ranks) is some(opposite) {
+      proof outvoting.step_leads(@poll, ranks, least, opposite)
+      continue
+    }
 
     // A chain's losses to one node come together, with the farthest first, so they share a sweep.
-    if has_arrived(arrivals[lost.before], lost.after, least) { continue }
-    @sweep(lost.after, order[ranks[lost.after]..ranks[lost.before]], ranks, edit arrivals)
-    if not has_arrived(arrivals[lost.before], lost.after, least) { return false }
+    if not has_arrived(arrivals[lost.before], lost.after, least) {
+      @sweep(lost.after, order[ranks[lost.after]..ranks[lost.before]], ranks, edit arrivals)
+      if not has_arrived(arrivals[lost.before], lost.after, least) { return false }
+    }
+
+    prove if is_sound { is_outvoted(@poll, ranks, lost.before, lost.after) } by {
+      if arrivals[lost.before] is some(known) {
+        outvoting.stronger_way_serves(@poll, ranks, known.strength, least, lost.after, lost.before)
+      }
+    }
+  }
+
+  prove every step: Step {
+    if is_sound and is_broken(chains, ranks, step) {
+      is_outvoted(@poll, ranks, step.before, step.after)
+    }
+  } by {
+    if chains.find_where(chain => rules.puts_before(chain, step.before, step.after))
+        is some(chain) {
+      prove @poll.is_first(Step { ..step, chain })
+        and is_broken(chains, ranks, Step { ..step, chain })
+    }
   }
 
   true
@@ -64,25 +124,47 @@ fn has_arrived(arrival: Arrival?, start: Node, least: Strength) -> Bool {
 
 // Finds the strongest ways from `start` through a window of the order.
 fn Grounds.sweep(self, start: Node, window: [Node], ranks: [Int], edit arrivals: List<Arrival?>) {
+  proved require are_real(arrivals, @poll, ranks), every rank in ranks { 0 <= rank < ranks.size }
+  claim are_real(arrivals, @poll, ranks)
+
   for node in window {
+    invariant are_real(arrivals, @poll, ranks)
+
     arrival = arrivals[node]
     if node != start and arrival?.start != start { continue }
     for link in @links[node] {
+      invariant are_real(arrivals, @poll, ranks)
+
       var weakest = link.strength
       if node != start and arrival is some(via) and weakest.is_at_least(via.strength) {
         weakest = via.strength
       }
 
       if has_arrived(arrivals[link.after], start, weakest) { continue }
-      if ranks[node] < ranks[link.after] {
-        arrivals[link.after] = Arrival { start, strength: weakest }
+      if ranks[node] >= ranks[link.after] { continue }
+      prove if @poll.is_sound() { leads(@poll, ranks, weakest, start, link.after) } by {
+        spec step = Step { chain: link.strength.first_voter, before: node, after: link.after }
+        outvoting.step_leads(@poll, ranks, weakest, step)
+        if node != start and arrival is some(via) {
+          outvoting.stronger_way_serves(@poll, ranks, via.strength, weakest, start, node)
+          outvoting.ways_join(@poll, ranks, weakest, start, node, link.after)
+        }
       }
+
+      arrivals[link.after] = Arrival { start, strength: weakest }
     }
   }
 }
 
 // Returns accepted steps from the lost one's `after` back to its `before`, each at least as strong.
 pub fn Grounds.way_back(self, lost: Step, ranks: [Int]) -> List<Step>? {
+  claim if result is some(way) and @poll.is_sound() {
+    any own: Strength {
+      @poll.has_strength(lost.before, lost.after, own)
+        and is_strong_way(@poll, ranks, own, way, lost.after, lost.before)
+    }
+  }
+
   least = try @poll.strength(lost.before, lost.after)
   if @accepted_step(lost.after, lost.before, least, ranks) is some(step) { return [step] }
 
@@ -96,6 +178,12 @@ pub fn Grounds.way_back(self, lost: Step, ranks: [Int]) -> List<Step>? {
   path = try strong.shortest_path(lost.after, node => node == lost.before)
   var way = List<Step>(), reached = lost.after
   loop {
+    invariant if way.is_empty() {
+      reached == lost.after
+    } else if @poll.is_sound() {
+      is_strong_way(@poll, ranks, least, way, lost.after, reached)
+    }
+
     next = try path.last_where(node => @accepted_step(reached, node, least, ranks) is not none)
     way.push(try @accepted_step(reached, next, least, ranks))
     if next == lost.before { return way }
@@ -105,6 +193,12 @@ pub fn Grounds.way_back(self, lost: Step, ranks: [Int]) -> List<Step>? {
 
 // Returns the first voter's step, if the precedence is accepted and strong enough.
 fn Grounds.accepted_step(self, before: Node, after: Node, least: Strength, ranks: [Int]) -> Step? {
+  claim if result is some(step) {
+    step.before == before and step.after == after and is_forward(ranks, before, after)
+  }
+
+  claim if result is some(step) and @poll.is_sound() { is_strong(@poll, step, least) }
+
   if ranks[before] >= ranks[after] { return none }
   strength = try @poll.strength(before, after)
   if strength.is_at_least(least) {

@@ -1,6 +1,6 @@
 // Counts the votes for one node before another.
 
-import ./chains { Chain, Node, Place, are_places, places_by_node }
+import ./chains { Chain, Node, Place, Step, are_places, places_by_node }
 import ./rules { puts_before }
 import ./ways { are_chains }
 
@@ -108,10 +108,16 @@ pub fn Poll.strength(self, before: Node, after: Node) -> Strength? {
   Strength { trust, votes, first_voter }
 }
 
+pub spec fn Poll.is_first(self, step: Step) -> Bool {
+  opaque
+
+  @chains.find_where(chain => puts_before(chain, step.before, step.after)) == step.chain
+}
+
 // This stops at the first voter, so it's a quick way to visit each precedence only once.
 pub fn Poll.first_voter(self, before: Node, after: Node) -> Size? {
-  claim if result is some(chain) and @is_sound() {
-    chain < @chains.size and puts_before(@chains[chain], before, after)
+  claim every chain: Size {
+    if @is_sound() and @is_first(Step { chain, before, after }) { result == chain }
   }
 
   at = try next_statement(@places[before], @places[after], 0, 0)

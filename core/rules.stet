@@ -155,6 +155,46 @@ pub spec fn are_voters<K: Equal + Exact>(
     and found.strictly_sorted((a, b) => a < b)
 }
 
+// Says that the step names its first voter, and is at least as strong as `lost`.
+pub spec fn outvotes<K: Equal + Owned>(
+  outcome: Outcome<K>,
+  step: Precedence<K>,
+  lost: Precedence<K>,
+) -> Bool {
+  opaque
+
+  own = voters(outcome.lists, outcome.trusts, step.before, step.after)
+  other = voters(outcome.lists, outcome.trusts, lost.before, lost.after)
+  if own.first() != step.list or other.is_empty() { return false }
+
+  (own_trust, other_trust) = (outcome.trusts[own[0]], outcome.trusts[other[0]])
+  if own_trust != other_trust { return own_trust > other_trust }
+  if own.size != other.size { return own.size > other.size }
+  own[0] <= other[0]
+}
+
+// Says that the circle starts with `lost`, and that its other steps were all accepted, and are each
+// at least as strong.
+pub spec fn is_vote_reason<K: Equal + Owned>(
+  outcome: Outcome<K>,
+  lost: Precedence<K>,
+  circle: [Precedence<K>],
+) -> Bool {
+  is_circle(circle, outcome.lists)
+    and circle[0] == lost
+    and (every i in 1..circle.size {
+      is_accepted(outcome, circle[i]) and outvotes(outcome, circle[i], lost)
+    })
+}
+
+pub spec fn is_fair_vote<K: Equal + Owned>(outcome: Outcome<K>) -> Bool {
+  every lost: Precedence<K> {
+    if is_overruled(outcome, lost) {
+      any circle: [Precedence<K>] { is_vote_reason(outcome, lost, circle) }
+    }
+  }
+}
+
 pub spec fn respects_without<K: Equal + Exact>(order: [K], list: [K], taken: [K]) -> Bool {
   every before in list {
     every after in list {
@@ -267,4 +307,23 @@ pub proof fn voters_are_unique<K: Equal + Exact>(
   claim voters(lists, trusts, before, after) == found
 
   same_members_sorted(found, voters(lists, trusts, before, after), (a, b) => a < b)
+}
+
+pub proof fn agreement_is_never_outvoted<K: Equal + Owned>(outcome: Outcome<K>, any_order: [K]) {
+  require is_fair_vote(outcome),
+    respects_all(any_order, outcome.lists),
+    outcome.lists.size <= 1 << 48
+  claim respects_all(outcome.order, outcome.lists)
+
+  prove every circle: [Precedence<K>] { not is_circle(circle, outcome.lists) } by {
+    if is_circle(circle, outcome.lists) { circle_rules_out(any_order, circle, outcome.lists) }
+  }
+
+  prove every list, keys in outcome.lists {
+    every before in keys {
+      every after in keys {
+        not is_overruled(outcome, Precedence { list, before, after })
+      }
+    }
+  }
 }

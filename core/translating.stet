@@ -5,6 +5,8 @@ import ../weave { Precedence }
 import ./chains { Node, Step }
 import ./displacing { leaves_longest_rise, leaves_rise }
 import ./numbering { Numbering, spells }
+import ./outvoting { is_outvoted, is_strong, is_strong_way }
+import ./polling { Poll, Strength }
 import ./ranking { is_ranking }
 import ./rules { Outcome, puts_before }
 import ./ways
@@ -238,4 +240,151 @@ proof fn rise_translates<K: Key + Copy + Owned>(
   require every node in chain { nodes.has(node) == taken.has(keys[node]) }
   claim if leaves_rise(chain, ranks, nodes) { rules.respects_without(order, list, taken) }
   claim if rules.respects_without(order, list, taken) { leaves_rise(chain, ranks, nodes) }
+}
+
+// Says that the poll counts the votes of the outcome's lists.
+pub spec fn is_poll_for<K: Key + Copy + Owned>(
+  poll: Poll,
+  outcome: Outcome<K>,
+  ranking: [Size],
+  numbering: Numbering<K>,
+) -> Bool {
+  poll.is_sound()
+    and poll.chains == numbering.chains
+    and poll.trusts.size == ranking.size
+    and (every chain, list in ranking { outcome.trusts.get(list) == poll.trusts[chain] })
+}
+
+proof fn voters_translate<K: Key + Copy + Owned>(
+  outcome: Outcome<K>,
+  ranking: [Size],
+  numbering: Numbering<K>,
+  poll: Poll,
+  step: Step,
+  precedence: Precedence<K>,
+) {
+  spec own = rules.voters(poll.chains, poll.trusts, step.before, step.after)
+
+  require has_lists(outcome, ranking, numbering), is_poll_for(poll, outcome, ranking, numbering)
+  require is_step_for(step, precedence, ranking, numbering)
+
+  claim rules.voters(outcome.lists, outcome.trusts, precedence.before, precedence.after)
+    == own.map(chain => Int(ranking[chain]))
+
+  spec before = precedence.before
+  spec after = precedence.after
+  spec lists = own.map(chain => Int(ranking[chain]))
+  prove every chain, list in ranking {
+    puts_before(poll.chains[chain], step.before, step.after)
+      == puts_before(outcome.lists[list], before, after)
+  }
+
+  prove every chain, list in ranking {
+    rules.is_voter(poll.chains, poll.trusts, chain, step.before, step.after)
+      == rules.is_voter(outcome.lists, outcome.trusts, list, before, after)
+  }
+
+  prove every i, chain in own { lists[i] == ranking[chain] }
+  prove lists.strictly_sorted((a, b) => a < b)
+  rules.voters_are_unique(outcome.lists, outcome.trusts, lists, before, after)
+}
+
+pub proof fn strong_way_translates<K: Key + Copy + Owned>(
+  outcome: Outcome<K>,
+  ranking: [Size],
+  numbering: Numbering<K>,
+  ranks: [Int],
+  poll: Poll,
+  lost: Step,
+  way: [Step],
+  circle: [Precedence<K>],
+) {
+  require translates(outcome, ranking, numbering, ranks), ways.is_stated(numbering.chains, lost)
+  require is_poll_for(poll, outcome, ranking, numbering)
+  require circle.size == way.size + 1, is_step_for(lost, circle[0], ranking, numbering)
+  require every i in 1..circle.size { is_step_for(way[i - 1], circle[i], ranking, numbering) }
+  claim every least: Strength {
+    if poll.has_strength(lost.before, lost.after, least)
+        and is_strong_way(poll, ranks, least, way, lost.after, lost.before) {
+      rules.is_vote_reason(outcome, circle[0], circle)
+    }
+  } by {
+    step_translates(outcome, ranking, numbering, ranks, lost, circle[0])
+    prove every i in 1..circle.size { rules.outvotes(outcome, circle[i], circle[0]) } by {
+      voters_translate(outcome, ranking, numbering, poll, lost, circle[0])
+      voters_translate(outcome, ranking, numbering, poll, way[i - 1], circle[i])
+    }
+
+    prove every i in 1..circle.size { rules.is_accepted(outcome, circle[i]) } by {
+      prove is_strong(poll, way[i - 1], least)
+      prove ways.is_stated(numbering.chains, way[i - 1])
+      step_translates(outcome, ranking, numbering, ranks, way[i - 1], circle[i])
+    }
+  }
+}
+
+pub proof fn vote_translates<K: Key + Copy + Owned>(
+  outcome: Outcome<K>,
+  ranking: [Size],
+  numbering: Numbering<K>,
+  ranks: [Int],
+  poll: Poll,
+) {
+  require translates(outcome, ranking, numbering, ranks),
+    ranks.size <= 1 << 48,
+    ranking.size <= 1 << 48
+  require is_poll_for(poll, outcome, ranking, numbering)
+  require every step: Step {
+    if ways.is_broken(numbering.chains, ranks, step) {
+      is_outvoted(poll, ranks, step.before, step.after)
+    }
+  }
+
+  claim rules.is_fair_vote(outcome)
+
+  prove every lost: Precedence<K> {
+    if rules.is_overruled(outcome, lost) {
+      any circle: [Precedence<K>] { rules.is_vote_reason(outcome, lost, circle) }
+    }
+  } by {
+    losses_translate(outcome, ranking, numbering, ranks)
+    if step_for(lost, ranking, numbering) is some(step) {
+      outvoted_has_reason(outcome, ranking, numbering, ranks, poll, step, lost)
+    }
+  }
+}
+
+proof fn outvoted_has_reason<K: Key + Copy + Owned>(
+  outcome: Outcome<K>,
+  ranking: [Size],
+  numbering: Numbering<K>,
+  ranks: [Int],
+  poll: Poll,
+  step: Step,
+  lost: Precedence<K>,
+) {
+  require translates(outcome, ranking, numbering, ranks),
+    is_step_for(step, lost, ranking, numbering)
+  require is_poll_for(poll, outcome, ranking, numbering), ranks.size <= 1 << 48
+  require ways.is_stated(numbering.chains, step), is_outvoted(poll, ranks, step.before, step.after)
+  claim any circle: [Precedence<K>] { rules.is_vote_reason(outcome, lost, circle) }
+
+  prove every least: Strength {
+    every way: [Step] {
+      if poll.has_strength(step.before, step.after, least)
+          and is_strong_way(poll, ranks, least, way, step.after, step.before)
+          and way.size < ranks.size {
+        any circle: [Precedence<K>] { rules.is_vote_reason(outcome, lost, circle) }
+      }
+    }
+  } by {
+    prove every each in way { ways.is_stated(numbering.chains, each) }
+    spec circle = [lost] + way.map(each => Precedence {
+      list: ranking[each.chain],
+      before: numbering.keys[each.before],
+      after: numbering.keys[each.after],
+    })
+
+    strong_way_translates(outcome, ranking, numbering, ranks, poll, step, way, circle)
+  }
 }
