@@ -101,6 +101,38 @@ fn judge_some_pairs(sources: [Source<Int>], edit rng: random.Rng) {
   }
 }
 
+// The voters' trust, their number, and the first one's index negated.
+type Strength = (Int, Int, Int)
+
+const unstated: Strength = (Int.min_value(), 0, 0)
+
+// Tries every pair that a vote breaks, against a table of the strongest accepted ways.
+fn judge_vote(sources: [Source<Int>]) {
+  ranks = positions(weave.merge_by_vote(sources, column => column).order)
+  var strengths = List.filled(ranks.size, List.filled(ranks.size, unstated))
+  for list, source in sources {
+    own = source.items.map(column => ranks[column])
+    for i, before in own {
+      for after in own[i + 1..] {
+        edit strength = strengths[before][after]
+        if source.trust > strength.0 { strength = (source.trust, 0, -list) }
+        if source.trust == strength.0 { strength.1 += 1 }
+      }
+    }
+  }
+
+  for start in 0..ranks.size {
+    var ways = copy strengths[start]
+    for goal in start + 1..ranks.size {
+      for middle in start + 1..goal {
+        ways[goal] = max(ways[goal], min(ways[middle], strengths[middle][goal]))
+      }
+
+      if ways[goal] < strengths[goal][start] { panic("a precedence lost to weaker ones") }
+    }
+  }
+}
+
 // The sheets disagree, so `merge` has to refuse them, and say why.
 fn judge_refusal(sources: [Source<Int>]) {
   _ = weave.merge(sources.map(source => source.items), column => column) catch contradiction {
@@ -129,5 +161,13 @@ fn main() {
     sources = sheets(most_columns, percent, moves, edit rng)
     judge_some_pairs(sources, edit rng)
     judge_refusal(sources)
+  }
+
+  for percent in [10, 50, 100] {
+    for moves in [1, 5, 2_000] {
+      sources = sheets(500, percent, moves, edit rng)
+      judge_vote(sources)
+      judge_vote(sources.map(source => Source { items: source.items }))
+    }
   }
 }

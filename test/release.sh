@@ -23,6 +23,10 @@ fn use_every_call<K: Key + Copy + Owned>(a: K, b: K) {
 
   reasons = ruling.overruled().filter_map(lost => ruling.explain(lost))
   if reasons.map(reason => reason.circle.size) != [2] { panic("one precedence is overruled") }
+
+  vote = weave.merge_by_vote((lists + lists[1..]).map(items => Source { items }), key => key)
+  if vote.order != lists[1] or vote.voters(b, a) != [1, 2] { panic("the first list is outvoted") }
+  if vote.displaced().map(each => (each.list, each.key)) != [(0, b)] { panic("b is displaced") }
 }
 
 fn main() {
