@@ -103,6 +103,11 @@ fn measure_vote(label: Str, sheets: Sheets) {
   time = Clock.monotonic() - start
   Console.print("{label}: merge_by_vote {time.ms()} ms, {ruling.displaced().size} displaced")
   if time > 15s { panic("a vote has become far slower") }
+
+  lost = ruling.overruled().first() else return
+  asked = Clock.monotonic()
+  reason = ruling.explain(lost) else panic("every overruled precedence has a reason")
+  Console.print("  a reason of {reason.circle.size} in {(Clock.monotonic() - asked).ms()} ms")
 }
 
 fn main() {
@@ -129,4 +134,6 @@ fn main() {
   measure_vote("40 full sheets, each with a column moved", with_moved_columns(wide, 1, edit rng))
   measure_vote("100,000 lists of 30 that agree", many)
   measure_vote("10,000 lists of 30, shuffled", shuffled(many[..10_000], edit rng))
+  measure_vote("10,000 random pairs", random_pairs(10_000, edit rng))
+  measure_vote("10,000 pairs in one ring", ring_of_pairs(10_000, edit rng))
 }
