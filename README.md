@@ -27,6 +27,16 @@ fn main() {
   for lost in ruling.overruled() {
     Console.print("overruled: {lost}")  // overruled: list 0 has email before name
   }
+
+  // Or equally trusted lists can outvote the odd one.
+  odd: List<Text> = ["city", "id", "name"]
+  sheets = [Source { items: odd }, Source { items: customers }, Source { items: shipping }]
+  vote = weave.merge_by_vote(sheets, title => title.lower_ascii())
+  Console.print(vote.order.join(" "))  // id name Email Street city
+  Console.print("{vote.voters("id", "city")}")  // [1, 2]
+  for column in vote.displaced() {
+    Console.print("{column}")  // list 0 has city out of place
+  }
 }
 ```
 
@@ -47,12 +57,16 @@ Trusting that one less:
 |-|-|
 | `merge(lists, key)` | One item for each key, in an order that respects every list. If there's no such order, it fails with a `Contradiction`, whose `circle` is a list of precedences. |
 | `merge_by_trust(sources, key)` | A `Ruling`, whose `order` has one item for each key. The higher `trust` wins a disagreement, and on a tie, the earlier list does. |
+| `merge_by_vote(sources, key)` | A `Ruling` in which the stronger precedence wins, so equally trusted lists can outvote one another. |
 | `ruling.overruled()` | An iterator over every precedence that the order breaks. |
 | `ruling.explain(precedence)` | The circle that an overruled precedence would have closed, or none if it wasn't overruled. |
+| `ruling.voters(before, after)` | The numbers of the most trusted lists among those that have one key before the other, lowest first. It's empty if no list does. |
+| `ruling.displaced()` | A list of `Displaced { list, key }`: the fewest keys that must be taken out of each list for the order to respect the rest. |
 
 A `Precedence { list, before, after }` says that a list, numbered from 0, has one key somewhere before another. They needn't be side by side. Items can be of any type that can be copied, and keys of any type that owns its data and can be a Map's key.
 
 ## How the order is chosen
+- In a vote, the stronger of two precedences has the more trusted voters, or else more voters, or else the earlier first voter. A precedence is overruled only for a circle of accepted ones that are each at least as strong. So a majority can lose, but only to others that are no weaker.
 - An item that's in only one list goes directly after its neighbor there, or directly before its other neighbor if that place is taken. Several such items in a row stay together.
 - A shared item is followed by the one that follows it in the most lists, among those that can come next. Other ties go to the earlier or more trusted list.
 - A contradiction can limit both of those rules. NOTES.md has the details.
@@ -60,36 +74,56 @@ A `Precedence { list, before, after }` says that a list, numbered from 0, has on
 - The item that stands for a key is the first that has it, in the earliest or most trusted list.
 
 ## Speed
-Forty sheets of about 15,000 columns each take 0.1 to 0.2 s in either merge, whether they agree or are shuffled. bench/main.stet measures these and larger inputs.
+Forty sheets of about 15,000 columns each take 0.1 to 0.2 s in `merge` or `merge_by_trust`, whether they agree or are shuffled. Listing all that's displaced in them takes under 0.1 s. bench/main.stet measures these and larger inputs.
 
 For each list that's part of a circle, even one that loses nothing, `merge_by_trust` may go through all the keys that are tangled with it. That's quadratic if there are thousands of such lists: 10,000 random pairs take 0.3 s, and 100,000 take a minute. A single circle of 10,000 pairs takes 1 to 2 s, and one of 40,000 takes half a minute or more.
 
-Each call of `explain` may read all the lists, and full sheets can lose a million precedences. So at that size, explain only those that you show.
+A vote can cost much more. These times are for `merge_by_vote` on forty sheets:
+
+| Columns in each | The sheets | Time |
+|-|-|-|
+| 15,000 | agree, or each swap ten adjacent columns | 0.1 to 0.4 s |
+| 15,000 | agree, but one has a column moved right across | 0.2 s |
+| 15,000 | the same, but the move makes a tangle of all the columns | 50 s, and 1.2 GB |
+| 15,000 | agree, but one is shuffled or backward | 30 to 45 s |
+| 500 | are shuffled | 0.3 to 0.7 s |
+| 500 | are shuffled, and drawn from thousands of columns | 1 to 5 s |
+| 2,000 | are shuffled | 6 s |
+| 5,000 | are shuffled | 50 s, and 0.3 GB |
+
+It counts the votes on each pair that it overrules, and on every pair in a *tangle*: a set of columns that still form circles once each precedence whose exact opposite is stronger has been dropped. A tangle's time and memory grow at least with the square of its size, so expect ten minutes and a few GB for shuffled sheets of 15,000, and merge those by trust. A moved column makes a tangle if it wins against some of the columns that it passed and loses to others. That happens if the odd sheet is the most trusted but lacks some of those columns, and it can if the sheets overlap so little that some pairs have only a voter or two. Tens of thousands of lists that contradict one another may be slow in a vote too.
+
+Each call of `explain` or `voters` may read all the lists, and full sheets can lose a million precedences. So at that size, explain only those that you show.
 
 ## What's proved, checked and tested
 A list *outranks* another if it's more trusted, or equally trusted and earlier. The *accepted* precedences are those that the order respects.
 
 **Checked on every call.** The searches aren't proved, but their answers are checked, and it's proved that none that breaks one of these rules gets past. So a search that broke one would cause a panic. The rules on neighbors aren't among them.
-- Both merges return every distinct key exactly once, and no other.
-- If some order respects all the lists, both return one that does.
+- All three merges return every distinct key exactly once, and no other.
+- If some order respects all the lists, all three return one that does.
 - When `merge` fails, each step of its circle is in the list that it names, the steps join up, and no order respects all the lists.
-- A precedence is overruled only when it would close a circle with accepted ones, from its own list or from those that outrank it.
-- So a list loses nothing if some order respects both it and all that outrank it. The list that outranks all others never loses anything.
-- A circle from `explain` starts with the overruled precedence and joins up. Its other steps are all accepted, and come from the same list or from those that outrank it.
+- By trust, a precedence is overruled only when it would close a circle with accepted ones, from its own list or from those that outrank it.
+- So by trust, a list loses nothing if some order respects both it and all that outrank it. The list that outranks all others never loses anything.
+- By vote, a precedence is overruled only when it would close a circle with accepted ones that are each at least as strong.
+- A circle from `explain` starts with the overruled precedence and joins up. Its other steps are all accepted. By trust, they come from the same list or from those that outrank it. By vote, each is at least as strong, and names its first voter.
 
 **Proved of the code itself,** for calls that return:
-- The item that stands for a key is the first that has it, in the earliest list for `merge`, and in the list that outranks the others with that key for `merge_by_trust`.
+- The item that stands for a key is the first that has it, in the earliest list for `merge`, and in the list that outranks the others with that key for a ruling.
 - Read to its end, `overruled` yields every precedence that the order breaks, each once, and no other.
 - `explain` returns none exactly when the precedence wasn't overruled.
+- `voters` gives exactly the most trusted of the lists that state the precedence, lowest first.
+- Take its displaced keys out of a list, and the order respects what's left. No fewer would do.
 
 **Where the proofs stop.** They don't show that a call ends, or that it never panics. They cover Int items and keys with any key function, and the types that the demo and the benchmark use. Other types run the same code and the same checks, and your release doesn't have to prove any of it again. core/rules.stet defines the words that the claims use.
 
 **Only tested,** against plain models of the rules:
-- No check refuses an answer. This is tried on generated lists, on every three lists of three keys (four, for `merge_by_trust`), and on forty sheets of up to 15,000 columns. test/forty_sheets.stet also judges such rulings for itself: every pair in sheets of up to 200 columns, and a sample in full ones.
+- No check refuses an answer. This is tried on generated lists, on every three lists of three keys (four, for a ruling), and on forty sheets of up to 15,000 columns. test/forty_sheets.stet also judges such rulings for itself: by trust, every pair in sheets of up to 200 columns and a sample in full ones, and by vote, every pair in sheets of up to 500.
 - On generated lists that agree, no other order puts more single-list items beside a neighbor, and items that always come as a pair aren't parted.
-- After a contradiction, with the shared keys in the order that was chosen, no other places for the single-list items put more of them beside a neighbor, without breaking the rule on overruling. A row of them isn't parted. Which neighbor an item keeps is tried on every two orders of five keys, and who wins a contested place only by examples.
+- After a contradiction, with the shared keys in the order that was chosen, no other places for the single-list items put more of them beside a neighbor, without breaking the rule on overruling. A row of them isn't parted. Which neighbor an item keeps is tried on every two orders of five keys, and who wins a contested place only by examples, both just by trust.
 - Adding less trusted lists doesn't change what a list loses among the keys that it already shared, or make it lose for the first time.
 - On generated lists, a shared item is followed by its most usual follower, and a list that shares no key stays in one piece.
-- The report starts with the most trusted list, a flat disagreement is explained in two steps, and `merge`'s circle has at most one step from each list.
+- Lists that agree get the same order by vote as by trust.
+- Among equally few displaced keys, a list keeps its earliest ones, and they're reported by trust, then by list, then in the list's order.
+- The report of what's overruled starts with the most trusted list, a loss to the exact opposite is explained in two steps, and `merge`'s circle has at most one step from each list.
 
 The tests also run the example and the demo above, and compare what they print with this page. Others release a program that has six kinds of key, and time merges in which many items compete for places.
