@@ -248,7 +248,6 @@ fn numbered<K: Key + Copy + Owned>(key_lists: [List<K>], ranking: [Size]) -> Num
   var numbering = Numbering<K>.new()
   for at, list in ranking {
     invariant numbering.lists.size == at
-    invariant every chain in 0..at { key_lists.get(ranking[chain]) == numbering.lists[chain] }
 
     numbering.add_list(key_lists[list])
   }
@@ -295,7 +294,6 @@ fn ruling_for<T: Copy, K: Key + Copy + Owned>(
   } by {
     spec origin = numbering.origins[order[rank]]
     spec winner = ranking[origin.chain]
-    prove key_lists[winner].find(numbering.keys[order[rank]]) == origin.position
     prove key(item) == numbering.keys[order[rank]]
     prove every rival in 0..key_lists.size {
       if rules.outranks(trusts, rival, winner) { not key_lists[rival].has(key(item)) }

@@ -47,7 +47,6 @@ pub fn displaced(chain: [Node], ranks: [Int]) -> List<Node> {
     }
 
     if lengths[position] == needed {
-      prove own[next] <= own[position]
       spec next = follower(own, lengths, position) else 0
       needed -= 1
     } else {
@@ -83,12 +82,6 @@ proof fn no_rise_is_longer(
   claim chain.size <= taken.size + longest
 
   spec slots = range_list(0, chain.size).map(i => taken.find(chain[i]) else -lengths[i])
-  prove every i, slot in slots { slot == (taken.find(chain[i]) else -lengths[i]) }
-  prove every j in 0..chain.size {
-    every i in 0..j { slots[i] != slots[j] }
-  }
-
-  prove every slot in slots { -longest <= slot < taken.size }
   pigeonhole_in_range(slots, slot => slot, -longest, taken.size)
 }
 
@@ -123,9 +116,8 @@ fn rise_lengths(ranks: [Int]) -> List<Int> {
   // tops[i] is the highest rank so far that starts a rise of i + 1.
   var lengths = List.filled(ranks.size, 0), tops = List<Int>()
   spec var starts: [Int] = []
-  spec var nexts: [Int] = ranks
   for position, rank in reverse ranks {
-    invariant lengths.size == ranks.size and nexts.size == ranks.size and starts.size == tops.size
+    invariant lengths.size == ranks.size and starts.size == tops.size
     invariant every j in 0..tops.size {
       every i in 0..j { tops[i] > tops[j] }
     }
@@ -138,17 +130,7 @@ fn rise_lengths(ranks: [Int]) -> List<Int> {
       1 <= lengths[i] <= tops.size and ranks[i] <= tops[lengths[i] - 1]
     }
 
-    invariant every i, next in nexts {
-      i < position or lengths[i] == 1 or follows(ranks, lengths, i, next)
-    }
-
-    invariant every j in position..ranks.size {
-      every i in position..j { ranks[i] >= ranks[j] or lengths[i] > lengths[j] }
-    }
-
     rest = tops.partition_point(top => top > rank)
-    prove every i, top in tops { (i < rest) == (top > rank) }
-    spec nexts = nexts.with_item_at(position, starts.get(rest - 1) else 0)
     spec starts = if rest < tops.size {
       starts.with_item_at(rest, position)
     } else {
@@ -157,10 +139,6 @@ fn rise_lengths(ranks: [Int]) -> List<Int> {
 
     if rest < tops.size { tops[rest] = rank } else { tops.push(rank) }
     lengths[position] = rest + 1
-  }
-
-  prove every i, length in lengths { length == 1 or follower(ranks, lengths, i) is not none } by {
-    prove length == 1 or follows(ranks, lengths, i, nexts[i])
   }
 
   lengths

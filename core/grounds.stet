@@ -39,8 +39,6 @@ pub fn Grounds.new(
 
   var links = List.filled(ranks.size, List<Link>())
   for (before, after) in pairs {
-    invariant are_counted(links, poll)
-
     if poll.strength(before, after) is some(strength) {
       links[before].push(Link { after, strength })
     }
@@ -73,8 +71,6 @@ pub fn Grounds.is_fair(self, chains: [Chain], ranks: [Int]) -> Bool {
   order = ranks_in(ranks)
   var losses = BrokenSteps(chains, ranks), arrivals: List<Arrival?> = List.filled(ranks.size, none)
   while losses.next() is some(lost) {
-    invariant losses.chains == chains and losses.ranks == ranks
-    invariant are_real(arrivals, @poll, ranks)
     invariant if is_sound {
       every step: Step {
         if is_broken(chains, ranks, step) and @poll.is_first(step) {
@@ -133,8 +129,6 @@ fn Grounds.sweep(self, start: Node, window: [Node], ranks: [Int], edit arrivals:
     arrival = arrivals[node]
     if node != start and arrival?.start != start { continue }
     for link in @links[node] {
-      invariant are_real(arrivals, @poll, ranks)
-
       var weakest = link.strength
       if node != start and arrival is some(via) and weakest.is_at_least(via.strength) {
         weakest = via.strength
@@ -146,7 +140,6 @@ fn Grounds.sweep(self, start: Node, window: [Node], ranks: [Int], edit arrivals:
         spec step = Step { chain: link.strength.first_voter, before: node, after: link.after }
         outvoting.step_leads(@poll, ranks, weakest, step)
         if node != start and arrival is some(via) {
-          outvoting.stronger_way_serves(@poll, ranks, via.strength, weakest, start, node)
           outvoting.ways_join(@poll, ranks, weakest, start, node, link.after)
         }
       }

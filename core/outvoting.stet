@@ -67,12 +67,6 @@ pub proof fn stronger_way_serves(
 ) {
   claim if leads(poll, ranks, own, a, b) and own.is_at_least(least) {
     leads(poll, ranks, least, a, b)
-  } by {
-    prove every steps: [Step] {
-      if is_strong_way(poll, ranks, own, steps, a, b) {
-        is_strong_way(poll, ranks, least, steps, a, b)
-      }
-    }
   }
 }
 

@@ -165,8 +165,6 @@ inline fn next_statement(
 
   var i = before_from, j = after_from
   while i < befores.size and j < afters.size {
-    invariant i >= before_from and skips_none(befores, afters, (before_from, after_from), (i, j))
-
     (before, after) = (befores[i], afters[j])
     if before.chain == after.chain and before.position < after.position { return (i, j) }
     if before.chain <= after.chain { i += 1 }

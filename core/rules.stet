@@ -305,8 +305,6 @@ pub proof fn voters_are_unique<K: Equal + Exact>(
 ) {
   require are_voters(lists, trusts, found, before, after)
   claim voters(lists, trusts, before, after) == found
-
-  same_members_sorted(found, voters(lists, trusts, before, after), (a, b) => a < b)
 }
 
 pub proof fn agreement_is_never_outvoted<K: Equal + Owned>(outcome: Outcome<K>, any_order: [K]) {

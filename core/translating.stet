@@ -210,18 +210,11 @@ pub proof fn displaced_translates<K: Key + Copy + Owned>(
 
   spec list = outcome.lists[ranking[chain]]
   spec own = numbering.chains[chain]
-  prove every node in nodes { taken.has(numbering.keys[node]) }
   rise_translates(outcome.order, list, numbering.keys, own, ranks, nodes, taken)
   prove every other: [K] {
     if rules.respects_without(outcome.order, list, other) { taken.size <= other.size }
   } by {
     spec others = other.map(key => numbering.keys.find(key) else -1)
-    prove every node in own {
-      if other.has(numbering.keys[node]) { others.has(node) }
-    } by {
-      if other.find(numbering.keys[node]) is some(at) { prove others[at] == node }
-    }
-
     rise_translates(outcome.order, list, numbering.keys, own, ranks, others, other)
   }
 }
