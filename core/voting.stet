@@ -66,7 +66,8 @@ fn unbeaten_components(chains: [Chain], poll: Poll, node_count: Size) -> List<In
   for component in components { sizes[component] += 1 }
   for edit nodes in sorted {
     for last in 1..nodes.size {
-      // Each chain counts the votes again, so with many chains and few nodes, ranking is quicker.
+      // Each chain counts the votes again. So with many chains and few nodes, it's quicker to leave
+      // the whole component as one tangle, which gives the same answer.
       if sizes[components[nodes[last]]] < chains.size { continue }
       for at in reverse 0..last {
         (before, after) = (nodes[at], nodes[at + 1])
