@@ -1,7 +1,10 @@
 # Notes
 
 ## Open questions about the spec
-None.
+Sending keys to the back can clash with the rules below. The ticket doesn't lift them, so for now they win.
+1. Should a named key go to the back even though a list has another key after it? That would break rule 2, 4 or 8, so it only goes as far as it can: naming notes in `id notes price` changes nothing. Likewise, `notes total` stays in that order if total is named first.
+2. May an unnamed item that's in only one list be parted from a named key, if that leaves it with no neighbor? That would break rule 6, so it goes along, and may pass other keys: naming notes in `memo notes`, `notes`, `id price` gives `id price memo notes`.
+3. Should names settle a contradiction that could fairly go either way? They don't among shared keys. A less trusted list could hold the named key back, and so change what a better one loses, against rule 7.
 
 ## Rules that must always hold
 1. No column is lost, doubled or made up: every distinct key appears exactly once.
@@ -9,10 +12,12 @@ None.
 3. A circle that I'm shown is real: each step is something that the named list says, and the steps lead back to where they began.
 4. A precedence is overruled only when it would close a circle with precedences already accepted from equally or more trusted lists.
 5. Nothing is overruled in silence: the report has exactly the precedences that the order breaks.
-6. An item that's in only one list stays beside a neighbor from that list, unless other such items need the places, or rule 4 lets it be beside neither, given the order of the shared keys.
+6. An item that's in only one list stays beside a neighbor from that list, unless other such items need the places, or rule 4 lets it be beside neither, given the order of the shared keys. A named key that's in only one list may be parted from its neighbors.
 7. Adding a less trusted list never changes what a better one loses among the keys that it already shared.
 8. A vote overrules a precedence only for a circle of accepted ones that are each at least as strong.
 9. Take its displaced keys out of a list, and the order respects what's left. No fewer would do.
+10. Naming no keys, or only keys that no list has, changes nothing.
+11. Naming keys never changes which item stands for a key.
 
 ## Other rules that a user would notice
 - A key that's repeated in one list is no contradiction, and the repeat isn't reported.
@@ -34,3 +39,6 @@ None.
 - In a vote, lists that agree get the order that they get by trust, and the same item stands for each key.
 - By vote, each step of a circle after the first names its first voter, and there are two steps if the exact opposite is stronger.
 - Among equally few displaced keys, a list keeps its first key if it can, then its second, and so on. They're reported by trust, then by list, then in the list's order.
+- Named keys go to the back in the order in which they were first named, and the others keep their order. Only the clashes in the open questions change that.
+- After a clash, each named key goes as far back as it can without breaking a precedence that would have been accepted, or leaving an unnamed single-list item without its neighbor. Of those that could take a place, the one named last does.
+- Names never change what a list loses among its shared keys. If there's no clash, a single-list item may change sides in a contradiction, and the reports follow: by trust, naming x in `abcz, zxabc` gives `abczx`.
