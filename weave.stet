@@ -6,8 +6,9 @@ pub module
 
 import ./core/amending
 import ./core/arranging
-import ./core/chains { Chain, Step, ranks_in }
+import ./core/chains { Chain, Node, Step, ranks_in }
 import ./core/checks
+import ./core/deferring
 import ./core/displacing
 import ./core/explaining
 import ./core/fairness
@@ -53,8 +54,14 @@ pub Contradiction<K: Shown> is Shown {
 //
 // An item that's in only one list is placed beside its neighbors there. If a list repeats a key,
 // only the key's first place there counts.
-pub fn merge<T: Copy, K: Key + Copy + Owned>(lists: [List<T>], key: pure fn(T) -> K) -> List<T>
-    fails Contradiction<K> {
+//
+// The keys in `back` go to the back, in that order, as far as the lists allow. One that no list has
+// is ignored, and so is a repeat.
+pub fn merge<T: Copy, K: Key + Copy + Owned>(
+  lists: [List<T>],
+  key: pure fn(T) -> K,
+  back: [K] = [],
+) -> List<T> fails Contradiction<K> {
   spec given = lists.map(list => list.map(key))
 
   claim if succeeds { rules.has_each_key_once(result.map(key), given) }
@@ -79,7 +86,7 @@ pub fn merge<T: Copy, K: Key + Copy + Owned>(lists: [List<T>], key: pure fn(T) -
   }
 
   anchors = arranging.anchors_of(numbering.chains, numbering.keys.size)
-  order = arranging.arrange(numbering.chains, anchors, numbering.keys.size) catch found {
+  arranged = arranging.arrange(numbering.chains, anchors, numbering.keys.size) catch found {
     circle = found.steps.map(step => Precedence {
       list: step.chain,
       before: numbering.keys[step.before],
@@ -94,6 +101,7 @@ pub fn merge<T: Copy, K: Key + Copy + Owned>(lists: [List<T>], key: pure fn(T) -
     fail Contradiction { circle }
   }
 
+  order = sent_back(arranged, back, numbering)
   items = order.map(node => {
     origin = numbering.origins[node]
     lists[origin.chain][origin.position]
@@ -109,6 +117,14 @@ fn keys_of<T, K: Owned>(lists: [List<T>], key: pure fn(T) -> K) -> List<List<K>>
   claim result == lists.map(list => list.map(key))
 
   lists.map(list => list.map(key))
+}
+
+fn sent_back<K: Key + Copy + Owned>(
+  take order: List<Node>,
+  back: [K],
+  numbering: Numbering<K>,
+) -> List<Node> {
+  deferring.send_back(order, back.filter_map(key => numbering.node_of(key)), numbering.chains)
 }
 
 // A list, and how far to believe it. A higher number is more trusted.
@@ -141,6 +157,7 @@ pub spec fn Ruling.is_by_vote(self) -> Bool { @grounds is not none }
 pub fn merge_by_trust<T: Copy, K: Key + Copy + Owned>(
   sources: [Source<T>],
   key: pure fn(T) -> K,
+  back: [K] = [],
 ) -> Ruling<T, K> {
   spec given = sources.map(source => source.items.map(key))
   spec trusts = sources.map(source => source.trust)
@@ -182,7 +199,7 @@ pub fn merge_by_trust<T: Copy, K: Key + Copy + Owned>(
   anchors = arranging.anchors_of(numbering.chains, numbering.keys.size)
   components = amending.components_of(anchors, numbering.keys.size)
   amended = amending.amend(anchors, components)
-  ruling = ruling_for(sources, key, key_lists, ranking, numbering, amended)
+  ruling = ruling_for(sources, key, back, key_lists, ranking, numbering, amended)
   if not fairness.is_fair(ruling.numbering.chains, ruling.ranks, components) {
     panic("a precedence is overruled only when it would close a circle")
   }
@@ -200,6 +217,7 @@ pub fn merge_by_trust<T: Copy, K: Key + Copy + Owned>(
 pub fn merge_by_vote<T: Copy, K: Key + Copy + Owned>(
   sources: [Source<T>],
   key: pure fn(T) -> K,
+  back: [K] = [],
 ) -> Ruling<T, K> {
   spec given = sources.map(source => source.items.map(key))
   spec trusts = sources.map(source => source.trust)
@@ -228,7 +246,7 @@ pub fn merge_by_vote<T: Copy, K: Key + Copy + Owned>(
   anchors = arranging.anchors_of(numbering.chains, numbering.keys.size)
   poll = Poll(numbering.chains, ranking.map(list => sources[list].trust), numbering.keys.size)
   verdict = voting.amend(anchors, poll, numbering.keys.size)
-  var ruling = ruling_for(sources, key, key_lists, ranking, numbering, verdict.amended)
+  var ruling = ruling_for(sources, key, back, key_lists, ranking, numbering, verdict.amended)
   grounds = Grounds(poll, verdict.decisive, ruling.numbering.chains, ruling.ranks)
   if not grounds.is_fair(ruling.numbering.chains, ruling.ranks) {
     panic("a precedence is outvoted only by a circle that's at least as strong")
@@ -259,6 +277,7 @@ fn numbered<K: Key + Copy + Owned>(key_lists: [List<K>], ranking: [Size]) -> Num
 fn ruling_for<T: Copy, K: Key + Copy + Owned>(
   sources: [Source<T>],
   key: pure fn(T) -> K,
+  back: [K],
   key_lists: [List<K>],
   take ranking: List<Size>,
   take numbering: Numbering<K>,
@@ -279,10 +298,11 @@ fn ruling_for<T: Copy, K: Key + Copy + Owned>(
   claim result.ranking == old ranking and result.numbering.chains == (old numbering).chains
   claim not result.is_by_vote()
 
-  order = arranging.arrange(numbering.chains, amended, numbering.keys.size) catch _ {
+  arranged = arranging.arrange(numbering.chains, amended, numbering.keys.size) catch _ {
     panic("amended chains agree with one another")
   }
 
+  order = sent_back(arranged, back, numbering)
   items = order.map(node => {
     origin = numbering.origins[node]
     sources[ranking[origin.chain]].items[origin.position]

@@ -1,0 +1,107 @@
+// Sending named keys to the back.
+
+import weave { Ruling, Source }
+
+fn split(lines: [Str]) -> List<List<Text>> {
+  lines.map(line => line.words().map(word => copy word))
+}
+
+// An item's key is its lower case.
+fn merged(lines: [Str], back: [Text]) -> Text {
+  weave.merge(split(lines), item => item.lower_ascii(), back).join(" ")
+}
+
+// Returns the ruling by trust, and then the one by vote.
+fn rulings(lines: [Str], back: [Text]) -> List<Ruling<Text, Text>> {
+  sources = split(lines).map(items => Source { items })
+  [
+    weave.merge_by_trust(sources, item => item.lower_ascii(), back),
+    weave.merge_by_vote(sources, item => item.lower_ascii(), back),
+  ]
+}
+
+fn losses(ruling: Ruling<Text, Text>) -> List<Text> { ruling.overruled().map(lost => "{lost}") }
+
+fn displaced(ruling: Ruling<Text, Text>) -> List<Text> {
+  ruling.displaced().map(each => "{each.list} {each.key}")
+}
+
+// All three merges have to give this order, with nothing overruled or displaced.
+fn expect_order(lines: [Str], back: [Text], order: Str) {
+  expect merged(lines, back) == order
+  for ruling in rulings(lines, back) {
+    expect ruling.order.join(" ") == order
+    expect losses(ruling).is_empty() and displaced(ruling).is_empty()
+  }
+}
+
+test "a named key goes to the back" {
+  lines = ["id name notes", "id name notes", "id price", "id price qty"]
+  expect_order(lines, ["notes"], "id name price qty notes")
+  expect_order(lines, [], "id name notes price qty")
+}
+
+const pairs: List<Str> = ["id notes", "id notes", "id total", "id total", "id city", "id city"]
+
+test "named keys go in the order in which they were named, and the names don't vote" {
+  expect_order(pairs, ["total", "notes"], "id city total notes")
+  expect_order(pairs, ["notes", "total"], "id city notes total")
+  for ruling in rulings(pairs, ["total", "notes"]) + rulings(pairs, ["notes", "total"]) {
+    expect ruling.voters("city", "notes").is_empty()
+  }
+}
+
+test "a repeated name is ignored, and so is one that no list has" {
+  expect_order(pairs, ["notes", "q", "total", "notes"], "id city notes total")
+  expect_order(pairs, ["q"], "id notes total city")
+  expect_order([], ["notes"], "")
+}
+
+test "a name is a key, and not an item" {
+  lines = ["ID Notes", "id notes", "id price", "id price"]
+  expect_order(lines, ["notes"], "ID price Notes")
+  expect_order(lines, ["Notes"], "ID Notes price")
+}
+
+test "a named key that's in only one list leaves its neighbor" {
+  expect_order(["id notes", "id price", "id price qty"], ["notes"], "id price qty notes")
+  expect_order(["memo notes", "id price"], ["notes"], "memo id price notes")
+}
+
+test "a contradiction among other keys is refused or settled as ever" {
+  lines = ["id a b notes", "id b a notes", "id b a", "id price", "id price"]
+  message = merged(lines, ["notes"]) catch contradiction { "{contradiction}" }
+  expect message == "list 0 has a before b, but list 1 has b before a"
+
+  [by_trust, by_vote] = rulings(lines, ["notes"]) else panic("there are two")
+  expect by_trust.order.join(" ") == "id a b price notes"
+  expect losses(by_trust) == ["list 1 has b before a", "list 2 has b before a"]
+  expect displaced(by_trust) == ["1 a", "2 a"]
+  expect by_vote.order.join(" ") == "id b a price notes"
+  expect losses(by_vote) == ["list 0 has a before b"]
+  expect displaced(by_vote) == ["0 b"]
+}
+
+test "a named key stops before a key that a list has after it" {
+  expect_order(["id notes price"], ["notes"], "id notes price")
+  lines = ["id notes end", "id notes", "id price end", "id price", "id total", "id total"]
+  expect_order(lines, [], "id notes price end total")
+  expect_order(lines, ["total", "notes"], "id price notes end total")
+}
+
+test "named keys keep the order that a list gives them" {
+  lines = ["id notes total", "id notes total", "id price", "id price"]
+  expect_order(lines, ["total", "notes"], "id price notes total")
+}
+
+test "a precedence that's overruled holds no key back, but names don't overrule one" {
+  for ruling in rulings(["id notes", "notes id", "id price", "id price"], ["notes"]) {
+    expect ruling.order.join(" ") == "id price notes"
+    expect losses(ruling) == ["list 1 has notes before id"]
+  }
+
+  for ruling in rulings(["notes id", "id notes"], ["notes"]) {
+    expect ruling.order.join(" ") == "notes id"
+    expect losses(ruling) == ["list 1 has id before notes"]
+  }
+}
