@@ -1,27 +1,64 @@
 // Sends named nodes to the back of a finished order, as far as the chains allow.
 
-import ./chains { Chain, Node, ranks_in }
+import ./chains { Chain, Node, find_shared, ranks_in }
+
+type Deferral {
+  chains: [Chain],
+  is_shared: List<Bool>,
+  named: List<Node>,
+  // Each node's index in `named`.
+  turns: List<Int?>,
+}
+
+// The neighbors from a node's chains that an order has directly beside it.
+type Neighbors { previous: Node? = none, next: Node? = none }
 
 // `named` may repeat a node, and only the first time counts.
 pub fn send_back(take order: List<Node>, named: [Node], chains: [Chain]) -> List<Node> {
   if named.is_empty() { return order }
-  as_far_as_allowed(order, Set.of(named).keys(), chains)
+  Deferral(chains, Set.of(named).keys(), order.size).as_far_as_allowed(order)
+}
+
+fn Deferral.new(chains: [Chain], take named: List<Node>, node_count: Size) -> Deferral {
+  var turns: List<Int?> = List.filled(node_count, none)
+  for turn, node in named { turns[node] = turn }
+  Deferral { chains, is_shared: find_shared(chains, node_count), named, turns }
+}
+
+fn Deferral.is_named(self, node: Node) -> Bool { @turns[node] is not none }
+
+// Says whether the node has a right to stay beside this neighbor, unless it has its other one.
+fn Deferral.is_tied(self, node: Node, neighbor: Node?) -> Bool {
+  other = neighbor else return false
+  not @is_shared[node] and not @is_named(node) and (@is_shared[other] or not @is_named(other))
+}
+
+fn Deferral.neighbors_in(self, ranks: [Int]) -> List<Neighbors> {
+  var neighbors = List.filled(ranks.size, Neighbors {})
+  for chain in @chains {
+    for i in 1..chain.size {
+      (before, after) = (chain[i - 1], chain[i])
+      if ranks[before] + 1 != ranks[after] { continue }
+      neighbors[before].next = after
+      neighbors[after].previous = before
+    }
+  }
+
+  neighbors
 }
 
 // Keeps each chain's nodes as the order has them, so the same precedences are accepted. It fills
 // the places from the back, each with the last named node that could go there, if there is one.
-fn as_far_as_allowed(order: [Node], named: [Node], chains: [Chain]) -> List<Node> {
+fn Deferral.as_far_as_allowed(self, order: [Node]) -> List<Node> {
   ranks = ranks_in(order)
-  var turns: List<Int?> = List.filled(order.size, none)
-  for turn, node in named { turns[node] = turn }
 
   // A named node waits for the next node of each of its chains. These refer to it by its turn.
-  var waits = List.filled(named.size, 0), waiters = List.filled(order.size, List<Int>())
-  for chain in chains {
+  var waits = List.filled(@named.size, 0), waiters = List.filled(order.size, List<Int>())
+  for chain in @chains {
     var nodes = copy chain
     nodes.sort_by_int(node => ranks[node])
     for i in 1..nodes.size {
-      turn = turns[nodes[i - 1]] else continue
+      turn = @turns[nodes[i - 1]] else continue
       waits[turn] += 1
       waiters[nodes[i]].push(turn)
     }
@@ -32,15 +69,30 @@ fn as_far_as_allowed(order: [Node], named: [Node], chains: [Chain]) -> List<Node
     if count == 0 { ready.push(turn, (a, b) => a > b) }
   }
 
-  var others = order.filter(node => turns[node] is none), placed = List<Node>()
+  // A node that's only beside its next neighbor is that one's companion, and goes wherever it does.
+  // One that's beside its previous neighbor needs no help, since no other node waits for it.
+  var companions: List<Node?> = List.filled(order.size, none), others = List<Node>()
+  neighbors = @neighbors_in(ranks)
+  for node in order {
+    if neighbors[node] is Neighbors { previous: none, next: some(next) } and @is_tied(node, next) {
+      companions[next] = node
+    } else if not @is_named(node) {
+      others.push(node)
+    }
+  }
+
+  var placed = List<Node>(), companion: Node? = none
   loop {
-    node = ready.pop((a, b) => a > b).map(turn => named[turn]) else others.pop() else break
+    node = companion
+      else ready.pop((a, b) => a > b).map(turn => @named[turn])
+      else others.pop()
+      else return placed.reversed()
+
     placed.push(node)
+    companion = companions[node]
     for turn in waiters[node] {
       waits[turn] -= 1
       if waits[turn] == 0 { ready.push(turn, (a, b) => a > b) }
     }
   }
-
-  placed.reversed()
 }

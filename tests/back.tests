@@ -105,3 +105,20 @@ test "a precedence that's overruled holds no key back, but names don't overrule 
     expect losses(ruling) == ["list 1 has id before notes"]
   }
 }
+
+test "an unnamed item that's in only one list goes along if it has no other neighbor" {
+  expect_order(["memo notes", "notes", "id price"], ["notes"], "id price memo notes")
+  lines = ["id x notes", "id y notes", "id price", "id price"]
+  expect_order(lines, [], "id x y notes price")
+  expect_order(lines, ["notes"], "id x price y notes")
+}
+
+test "items in a row have each other, and stay behind" {
+  expect_order(["x y notes", "notes", "id price"], ["notes"], "x y id price notes")
+}
+
+test "a named key that's held back doesn't part an item from its neighbor" {
+  lines = ["id notes end", "id notes", "id price end", "id price", "x end"]
+  expect_order(lines, [], "id notes price x end")
+  expect_order(lines, ["notes"], "id price notes x end")
+}
