@@ -1,4 +1,7 @@
 // Sends named nodes to the back of a finished order, as far as the chains allow.
+//
+// The *wanted* order has the other nodes as they were, and then the named ones. It's used unless it
+// would break a rule on overruling or on neighbors.
 
 import ./chains { Chain, Node, find_shared, ranks_in }
 
@@ -16,7 +19,13 @@ type Neighbors { previous: Node? = none, next: Node? = none }
 // `named` may repeat a node, and only the first time counts.
 pub fn send_back(take order: List<Node>, named: [Node], chains: [Chain]) -> List<Node> {
   if named.is_empty() { return order }
-  Deferral(chains, Set.of(named).keys(), order.size).as_far_as_allowed(order)
+  deferral = Deferral(chains, Set.of(named).keys(), order.size)
+  wanted = order.filter(node => not deferral.is_named(node)) + deferral.named
+  if deferral.allows(ranks_in(order), ranks_in(wanted)) {
+    wanted
+  } else {
+    deferral.as_far_as_allowed(order)
+  }
 }
 
 fn Deferral.new(chains: [Chain], take named: List<Node>, node_count: Size) -> Deferral {
@@ -45,6 +54,34 @@ fn Deferral.neighbors_in(self, ranks: [Int]) -> List<Neighbors> {
   }
 
   neighbors
+}
+
+fn Deferral.allows(self, ranks: [Int], wanted_ranks: [Int]) -> Bool {
+  if not @chains.all(chain => @stays_fair(chain, ranks, wanted_ranks)) { return false }
+
+  kept = @neighbors_in(wanted_ranks)
+  for node, had in @neighbors_in(ranks) {
+    is_tied = @is_tied(node, had.previous) or @is_tied(node, had.next)
+    if is_tied and kept[node] is Neighbors { previous: none, next: none } { return false }
+  }
+
+  true
+}
+
+// The chain's shared nodes have to keep the order that was settled. Any other node may change sides
+// in a contradiction, so long as the chain agrees with it about those that end up on either side.
+fn Deferral.stays_fair(self, chain: [Node], ranks: [Int], wanted_ranks: [Int]) -> Bool {
+  var positions = List.filled_by(chain.size, position => position)
+  positions.sort_by_int(position => wanted_ranks[chain[position]])
+  for i in 1..positions.size {
+    (before, after) = (positions[i - 1], positions[i])
+    if before > after and not (@is_shared[chain[before]] and @is_shared[chain[after]]) {
+      return false
+    }
+  }
+
+  shared = positions.map(position => chain[position]).filter(node => @is_shared[node])
+  shared.map(node => ranks[node]).is_sorted()
 }
 
 // Keeps each chain's nodes as the order has them, so the same precedences are accepted. It fills

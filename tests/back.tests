@@ -1,6 +1,6 @@
 // Sending named keys to the back.
 
-import weave { Ruling, Source }
+import weave { Precedence, Ruling, Source }
 
 fn split(lines: [Str]) -> List<List<Text>> {
   lines.map(line => line.words().map(word => copy word))
@@ -121,4 +121,34 @@ test "a named key that's held back doesn't part an item from its neighbor" {
   lines = ["id notes end", "id notes", "id price end", "id price", "x end"]
   expect_order(lines, [], "id notes price x end")
   expect_order(lines, ["notes"], "id price notes x end")
+}
+
+test "an item that's in only one list may change sides in a contradiction, and reports follow" {
+  for ruling in rulings(["a b c z", "z x a b c"], []) {
+    expect ruling.order.join(" ") == "x a b c z"
+  }
+
+  for ruling in rulings(["a b c z", "z x a b c"], ["x"]) {
+    expect ruling.order.join(" ") == "a b c z x"
+    expect ruling.overruled().map(lost => "{lost.before}{lost.after}").sorted()
+      == ["xa", "xb", "xc", "za", "zb", "zc"]
+    expect displaced(ruling) == ["1 z", "1 x"]
+    expect ruling.explain(Precedence { list: 1, before: "z", after: "x" }) is none
+    expect ruling.explain(Precedence { list: 1, before: "x", after: "a" }) is not none
+  }
+
+  lines = ["id notes total", "id total y notes"]
+  for ruling in rulings(lines, []) { expect ruling.order.join(" ") == "id notes total y" }
+  for ruling in rulings(lines, ["notes", "total"]) {
+    expect ruling.order.join(" ") == "id y notes total"
+  }
+}
+
+// If x could change sides here too, then the last two lists would change what the second one loses.
+test "a shared key doesn't change sides" {
+  lines: List<Str> = ["a b z", "z x a b", "z x a b"]
+  for given in [lines, lines + ["x q", "q a"]] {
+    order = rulings(given, ["x"])[0].order
+    expect order.filter(key => key != "q").join(" ") == "x a b z"
+  }
 }
