@@ -40,3 +40,18 @@ test "a ruling keeps the first item of the most trusted list with each key" (
   expect_first_items(weave.merge_by_trust(sources, item => item.key).order, ranked)
   expect_first_items(weave.merge_by_vote(sources, item => item.key).order, ranked)
 }
+
+test "naming keys doesn't change which item stands for one" (
+  seed: u64,
+  moves: Small,
+  names: List<Small>,
+) {
+  back = names.map(key => Int(key))
+  agreeing = tagged(model.sampled_lists(seed, 6, 8, 0).map(list => list + list.reversed()))
+  expect_first_items(weave.merge(agreeing, item => item.key, back), agreeing)
+
+  lists = tagged(model.sampled_lists(seed, 6, 8, moves))
+  sources = lists.map(items => Source { items })
+  expect_first_items(weave.merge_by_trust(sources, item => item.key, back).order, lists)
+  expect_first_items(weave.merge_by_vote(sources, item => item.key, back).order, lists)
+}

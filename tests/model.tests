@@ -187,3 +187,20 @@ fn move_keys(edit lists: List<List<Int>>, moves: Int, edit rng: random.Rng) {
     list.insert(rng.below(list.size + 1), key)
   }
 }
+
+// The order with the named keys moved to its end, whatever the lists say.
+pub fn sent_back(order: [Int], back: [Int]) -> List<Int> {
+  order.filter(key => not back.has(key)) + distinct(back).filter(key => order.has(key))
+}
+
+// Returns the unnamed single-list keys that the order has beside a neighbor, without counting a
+// neighbor that's named and in only one list.
+pub fn tied_keys(order: [Int], lists: [List<Int>], back: [Int]) -> List<Int> {
+  lists.flat_map(list => list.filter(key => {
+    near = list.filter(other => is_shared(other, lists) or not back.has(other))
+    not is_shared(key, lists) and not back.has(key) and near.any(other => {
+      (are_side_by_side(list, key, other) and are_side_by_side(order, key, other))
+        or (are_side_by_side(list, other, key) and are_side_by_side(order, other, key))
+    })
+  }))
+}

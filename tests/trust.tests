@@ -74,9 +74,9 @@ test "a report too large to hold can still be begun" {
 
 // Checks the spec's rule, and that a tie goes to the earlier list. The accepted precedences are the
 // ones that the order respects.
-fn expect_fair_ruling(lists: [List<Int>], trusts: [Int]) {
+fn expect_fair_ruling(lists: [List<Int>], trusts: [Int], back: [Int] = []) {
   sources = List.filled_by(lists.size, i => Source { items: lists[i], trust: trusts[i] })
-  ruling = weave.merge_by_trust(sources, key => key)
+  ruling = weave.merge_by_trust(sources, key => key, back)
   order = ruling.order
   expect model.has_each_key_once(order, lists)
 
@@ -139,6 +139,14 @@ test "any lists are settled fairly" (sources: List<(List<Small>, Small)>) {
 
 test "lists that mostly agree are settled fairly" (seed: u64, moves: Small, trusts: [Small; 6]) {
   expect_fair_ruling(model.sampled_lists(seed, 6, 24, 3 * moves), trusts.map(trust => Int(trust)))
+}
+
+test "the reports describe the order when keys are named" (
+  seed: u64,
+  moves: Small,
+  back: List<Small>,
+) {
+  expect_fair_ruling(model.sampled_lists(seed, 3, 7, moves), [0, 1, 0], back.map(key => Int(key)))
 }
 
 test "equally trusted lists that agree get the order that merge gives" (seed: u64) {

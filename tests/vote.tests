@@ -83,8 +83,8 @@ fn sources(lists: [List<Int>], trusts: [Int]) -> List<Source<Int>> {
 }
 
 // Checks that all that the order breaks is reported, and has a circle that's strong enough.
-fn expect_fair_vote(lists: [List<Int>], trusts: [Int]) {
-  ruling = weave.merge_by_vote(sources(lists, trusts), key => key)
+fn expect_fair_vote(lists: [List<Int>], trusts: [Int], back: [Int] = []) {
+  ruling = weave.merge_by_vote(sources(lists, trusts), key => key, back)
   expect model.has_each_key_once(ruling.order, lists)
 
   reported = ruling.overruled().list()
@@ -131,6 +131,14 @@ test "any lists get a fair vote" (given: List<(List<Small>, Small)>) {
 
 test "lists that mostly agree get a fair vote" (seed: u64, moves: Small, trusts: [Small; 6]) {
   expect_fair_vote(model.sampled_lists(seed, 6, 24, 3 * moves), trusts.map(trust => trust / 4))
+}
+
+test "the reports describe the order when keys are named" (
+  seed: u64,
+  moves: Small,
+  back: List<Small>,
+) {
+  expect_fair_vote(model.sampled_lists(seed, 3, 7, moves), [0, 0, 0], back.map(key => Int(key)))
 }
 
 test "lists that agree get the order that they get by trust" (seed: u64, trusts: [Small; 16]) {

@@ -1,0 +1,137 @@
+// Named keys go right to the back, except where that would break a rule that must always hold.
+
+import random
+import weave { Source }
+import ./model { Small }
+
+// The lists repeat no key, and the most trusted comes first. `plain` is their order with no names.
+type Case { lists: List<List<Int>>, back: List<Int>, plain: List<Int> }
+
+fn Case.keeps_shared_losses(self, order: [Int]) -> Bool {
+  @lists.all(list => {
+    shared = list.filter(key => model.is_shared(key, @lists))
+    model.broken(order, shared) == model.broken(@plain, shared)
+  })
+}
+
+fn Case.keeps_neighbors(self, order: [Int]) -> Bool {
+  model.tied_keys(@plain, @lists, @back).all(key => {
+    @lists.any(list => model.is_beside_neighbor(order, list, key))
+  })
+}
+
+fn Case.keeps_losses(self, order: [Int]) -> Bool {
+  @lists.all(list => model.broken(order, list) == model.broken(@plain, list))
+}
+
+// Says whether the key is tied to the one after it, and has no other neighbor.
+fn Case.is_companion(self, key: Int) -> Bool {
+  model.tied_keys(@plain, @lists, @back).has(key) and not @plain.any(other => {
+    model.are_side_by_side(@plain, other, key)
+      and @lists.any(list => model.are_side_by_side(list, other, key))
+  })
+}
+
+fn Case.expect_right(self, order: [Int], is_fair: fn([Int]) -> Bool) {
+  expect model.has_each_key_once(order, @lists)
+  expect is_fair(order) and @keeps_shared_losses(order) and @keeps_neighbors(order)
+
+  wanted = model.sent_back(@plain, @back)
+  if is_fair(wanted) and @keeps_shared_losses(wanted) and @keeps_neighbors(wanted) {
+    expect order == wanted
+    return
+  }
+
+  expect @keeps_losses(order)
+  named = model.distinct(@back)
+  along = @plain.filter(key => {
+    @is_companion(key) and named.any(next => model.are_side_by_side(@plain, key, next))
+  })
+
+  others = @plain.filter(key => not named.has(key) and not along.has(key))
+  expect order.filter(key => others.has(key)) == others
+
+  // Up to the next key from its own lists, a named key only yields to companions and later names.
+  for at, key in order {
+    turn = named.find(key) else continue
+    for later in order[at + 1..] {
+      if @lists.any(list => list.has(key) and list.has(later)) { break }
+      expect @is_companion(later) or (named.find(later) is some(other) and other > turn)
+    }
+  }
+}
+
+fn expect_right_orders(given: [List<Int>], trusts: [Int], back: [Int]) {
+  sources = List.filled_by(given.size, i => Source { items: given[i], trust: trusts[i] })
+  lists = model.ranking(trusts).map(list => model.distinct(given[list]))
+
+  by_trust = Case { lists, back, plain: weave.merge_by_trust(sources, key => key).order }
+  by_trust.expect_right(
+    weave.merge_by_trust(sources, key => key, back).order,
+    order => model.is_fair(order, lists),
+  )
+
+  by_vote = Case { lists, back, plain: weave.merge_by_vote(sources, key => key).order }
+  by_vote.expect_right(
+    weave.merge_by_vote(sources, key => key, back).order,
+    order => model.is_fair_vote(order, given, trusts),
+  )
+
+  plain = weave.merge(given, key => key) catch contradiction {
+    expect weave.merge(given, key => key, back) fails contradiction
+    return
+  }
+
+  Case { lists, back, plain }.expect_right(
+    weave.merge(given, key => key, back),
+    order => lists.all(list => model.respects(order, list)),
+  )
+}
+
+test "every two lists of four keys, with any of them named" {
+  lists = model.all_lists(4)
+
+  // Renaming the keys turns any first list into one of these.
+  for size in 0..=4 {
+    first = List.filled_by(size, key => key)
+    for second in lists {
+      for back in lists { expect_right_orders([first, second], [0, 0], back) }
+    }
+  }
+}
+
+test "any lists, with any names" (given: List<(List<Small>, Small)>, back: List<Small>) {
+  expect_right_orders(
+    model.widened(given.map(source => source.0)),
+    given.map(source => source.1 / 3),
+    back.map(key => Int(key)),
+  )
+}
+
+test "lists that mostly agree, with a few names" {
+  for seed in 0..3000 {
+    var rng = random.new(u64(seed))
+    key_count = 4 + rng.below(10)
+    lists = if seed % 4 == 0 {
+      model.short_lists(u64(seed), rng.below(3))[..2 + rng.below(8)]
+    } else {
+      model.sampled_lists(u64(seed), 2 + rng.below(4), key_count, rng.below(6))
+    }
+
+    back = List.filled_by(1 + rng.below(4), _ => rng.below(key_count + 1))
+    expect_right_orders(lists, lists.map(_ => rng.below(2)), back)
+  }
+}
+
+test "naming only keys that no list has changes nothing" (seed: u64, moves: Small) {
+  lists = model.sampled_lists(seed, 6, 16, moves)
+  sources = lists.map(items => Source { items })
+  back: List<Int> = [16, -1, 16]
+  expect weave.merge_by_trust(sources, key => key, back).order
+    == weave.merge_by_trust(sources, key => key).order
+  expect weave.merge_by_vote(sources, key => key, back).order
+    == weave.merge_by_vote(sources, key => key).order
+
+  agreeing = model.sampled_lists(seed, 6, 16, 0)
+  expect weave.merge(agreeing, key => key, back) == weave.merge(agreeing, key => key)
+}
