@@ -110,6 +110,44 @@ fn measure_vote(label: Str, sheets: Sheets) {
   Console.print("  a reason of {reason.circle.size} in {(Clock.monotonic() - asked).ms()} ms")
 }
 
+// Says how long each of the three merges takes.
+fn times_with(sheets: Sheets, back: [Text]) -> Text {
+  sources = sheets.map(items => Source { items })
+  start = Clock.monotonic()
+  _ = weave.merge(sheets, name => name, back) catch _ {}
+  merged = Clock.monotonic()
+  _ = weave.merge_by_trust(sources, name => name, back)
+  settled = Clock.monotonic()
+  _ = weave.merge_by_vote(sources, name => name, back)
+  voted = Clock.monotonic()
+  if voted - start > 15s { panic("sending keys to the back has become far slower") }
+
+  "merge {(merged - start).ms()} ms, merge_by_trust {(settled - merged).ms()} ms, "
+    + "merge_by_vote {(voted - settled).ms()} ms"
+}
+
+// Half of the sheets end with notes and a total, and the others with a price.
+fn measure_back(label: Str, take sheets: Sheets) {
+  for at, edit sheet in sheets {
+    sheet.append(if at % 2 == 0 { ["notes", "total"] } else { ["price"] })
+  }
+
+  Console.print("{label}, with keys sent to the back")
+  Console.print("  none: {times_with(sheets, [])}")
+  Console.print("  two that can go: {times_with(sheets, ["notes", "total"])}")
+  Console.print("  one more that can't: {times_with(sheets, ["notes", "total", "column 9"])}")
+  Console.print("  a whole sheet, backward: {times_with(sheets, sheets[0].reversed())}")
+}
+
+// The first sheet loses on its total, so the column that follows it there can go right across.
+fn measure_crossing(take sheets: Sheets) {
+  sheets = with_totals(sheets)
+  sheets[0].insert(1, "notes")
+  Console.print("40 full sheets, one with its total and notes in front")
+  Console.print("  none: {times_with(sheets, [])}")
+  Console.print("  notes: {times_with(sheets, ["notes"])}")
+}
+
 fn main() {
   var rng = random.new(1)
   measure("40 sheets of 200, shuffled", shuffled(agreeing(40, 200, edit rng), edit rng))
@@ -136,4 +174,8 @@ fn main() {
   measure_vote("10,000 lists of 30, shuffled", shuffled(many[..10_000], edit rng))
   measure_vote("10,000 random pairs", random_pairs(10_000, edit rng))
   measure_vote("10,000 pairs in one ring", ring_of_pairs(10_000, edit rng))
+
+  measure_back("40 full sheets that agree", wide)
+  measure_back("40 full sheets, each with ten swaps", with_swapped_columns(wide, edit rng))
+  measure_crossing(wide)
 }

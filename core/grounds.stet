@@ -11,7 +11,12 @@ import ./ways { is_broken, is_forward, is_ranked }
 type Link { after: Node, strength: Strength }
 
 // Nearly every pair may be accepted, so `links` has only enough from each node to imply the rest.
-pub type Grounds { pub readonly poll: Poll, links: List<List<Link>> }
+pub type Grounds {
+  pub readonly poll: Poll,
+  links: List<List<Link>>,
+  // For a node that's only in one chain, and that chain was rearranged, the last anchor before it.
+  anchors: List<Node?>,
+}
   claim are_counted(@links, @poll)
 
 spec fn are_counted(links: [List<Link>], poll: Poll) -> Bool {
@@ -30,11 +35,16 @@ pub fn Grounds.new(
   claim identical(result.poll, old poll)
 
   // A circle through a node that's in only one chain goes along that chain, as it was rearranged.
-  var pairs = Set.of(decisive)
+  var pairs = Set.of(decisive), anchors: List<Node?> = List.filled(ranks.size, none)
   for chain in chains {
     rearranged = chain.sorted_by(node => ranks[node])
     if rearranged == chain { continue }
-    for i in 1..chain.size { pairs.add((rearranged[i - 1], rearranged[i])) }
+    for i in 1..chain.size {
+      (before, after) = (rearranged[i - 1], rearranged[i])
+      pairs.add((before, after))
+      if poll.is_shared(after) { continue }
+      anchors[after] = if poll.is_shared(before) { before } else { anchors[before] }
+    }
   }
 
   var links = List.filled(ranks.size, List<Link>())
@@ -44,7 +54,7 @@ pub fn Grounds.new(
     }
   }
 
-  Grounds { poll, links }
+  Grounds { poll, links, anchors }
 }
 
 // Says that accepted precedences, each at least this strong, lead to a node from `start`.
@@ -83,6 +93,22 @@ pub fn Grounds.is_fair(self, chains: [Chain], ranks: [Int]) -> Bool {
     least = @poll.strength(lost.before, lost.after) else panic("the chain states it")
     if @accepted_step(lost.after, lost.before, least, ranks) is some(opposite) {
       proof outvoting.step_leads(@poll, ranks, least, opposite)
+      continue
+    }
+
+    // A node that was sent to the back may lose to thousands, and would need a sweep for each. But
+    // its anchor lost to them too, usually to the exact opposite.
+    if @anchors[lost.before] is some(anchor)
+        and @accepted_step(lost.after, anchor, least, ranks) is some(first)
+        and @accepted_step(anchor, lost.before, least, ranks) is some(second) {
+      proof {
+        if is_sound {
+          outvoting.step_leads(@poll, ranks, least, first)
+          outvoting.step_leads(@poll, ranks, least, second)
+          outvoting.ways_join(@poll, ranks, least, lost.after, anchor, lost.before)
+        }
+      }
+
       continue
     }
 

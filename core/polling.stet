@@ -30,6 +30,8 @@ pub fn Poll.new(chains: [Chain], take trusts: List<Int>, node_count: Size) -> Po
   Poll { places: places_by_node(chains, node_count), trusts, chains: proof_only(chains) }
 }
 
+pub fn Poll.is_shared(self, node: Node) -> Bool { @places[node].size > 1 }
+
 pub spec fn is_by_trust(chains: [Chain], trusts: [Int]) -> Bool {
   trusts.size == chains.size and every j in 0..trusts.size {
     every i in 0..j { trusts[i] >= trusts[j] }
