@@ -124,7 +124,20 @@ fn sent_back<K: Key + Copy + Owned>(
   back: [K],
   numbering: Numbering<K>,
 ) -> List<Node> {
-  deferring.send_back(order, back.filter_map(key => numbering.node_of(key)), numbering.chains)
+  // Naming no keys, or only keys that no list has, changes nothing.
+  claim if every list in numbering.lists {
+    every key in back { not list.has(key) }
+  } {
+    result == old order
+  }
+
+  named = back.filter_map(key => numbering.node_of(key))
+  prove every key in numbering.keys {
+    any list in numbering.lists { list.has(key) }
+  }
+
+  prove if every key in back { not numbering.keys.has(key) } { named.is_empty() }
+  deferring.send_back(order, named, numbering.chains)
 }
 
 // A list, and how far to believe it. A higher number is more trusted.

@@ -18,6 +18,8 @@ type Neighbors { previous: Node? = none, next: Node? = none }
 
 // `named` may repeat a node, and only the first time counts.
 pub fn send_back(take order: List<Node>, named: [Node], chains: [Chain]) -> List<Node> {
+  claim if named.is_empty() { result == old order }
+
   if named.is_empty() { return order }
   deferral = Deferral(chains, Set.of(named).keys(), order.size)
   wanted = order.filter(node => not deferral.is_named(node)) + deferral.named
