@@ -37,6 +37,12 @@ fn main() {
   for column in vote.displaced() {
     Console.print("{column}")  // list 0 has city out of place
   }
+
+  // Any of the three merges can send keys to the back.
+  remarks: List<Text> = ["ID", "Notes"]
+  orders: List<Text> = ["id", "price", "qty"]
+  exported = weave.merge([remarks, orders], title => title.lower_ascii(), back: ["notes"])
+  Console.print(exported.join(" "))  // ID price qty Notes
 }
 ```
 
@@ -65,7 +71,15 @@ Trusting that one less:
 
 A `Precedence { list, before, after }` says that a list, numbered from 0, has one key somewhere before another. They needn't be side by side. Items can be of any type that can be copied, and keys of any type that owns its data and can be a Map's key.
 
+## Sending keys to the back
+Each merge takes an optional `back`, a list of keys (not items). They go to the back in the order in which they're named, and the other keys keep their order. A key that no list has is ignored, and so is a repeat. The names aren't a list and don't vote, and a ruling's reports describe the order that it returns.
+
+The lists still come first, so there are two exceptions. Neither is an error, or is reported.
+- **A named key doesn't pass a key that a list has after it,** unless that precedence is overruled for a circle. It goes as far back as it can, so with `id notes total`, naming only notes leaves it before total. Name both, in that order, to send both.
+- **An unnamed item that's in only one list keeps a neighbor.** If it's only beside a named key that several lists have, it goes along: with `memo notes`, `notes` and `id price`, naming notes gives `id price memo notes`.
+
 ## How the order is chosen
+Before any keys are sent to the back:
 - In a vote, the stronger of two precedences has the more trusted voters, or else more voters, or else the earlier first voter. A precedence is overruled only for a circle of accepted ones that are each at least as strong. So a majority can lose, but only to others that are no weaker.
 - An item that's in only one list goes directly after its neighbor there, or directly before its other neighbor if that place is taken. Several such items in a row stay together.
 - A shared item is followed by the one that follows it in the most lists, among those that can come next. Other ties go to the earlier or more trusted list.
@@ -74,7 +88,7 @@ A `Precedence { list, before, after }` says that a list, numbered from 0, has on
 - The item that stands for a key is the first that has it, in the earliest or most trusted list.
 
 ## Speed
-Forty sheets of about 15,000 columns each take 0.1 to 0.2 s in `merge` or `merge_by_trust`, whether they agree or are shuffled. Listing all that's displaced in them takes under 0.1 s. bench/main.stet measures these and larger inputs.
+Forty sheets of about 15,000 columns each take 0.1 to 0.2 s in `merge` or `merge_by_trust`, whether they agree or are shuffled. Listing all that's displaced in them takes under 0.1 s. Sending a few keys to the back adds about a tenth to any of the merges. bench/main.stet measures these and larger inputs.
 
 For each list that's part of a circle, even one that loses nothing, `merge_by_trust` may go through all the keys that are tangled with it. That's quadratic if there are thousands of such lists: 10,000 random pairs take 0.3 s, and 100,000 take a minute. A single circle of 10,000 pairs takes 1 to 2 s, and one of 40,000 takes half a minute or more.
 
@@ -96,7 +110,7 @@ It counts the votes on each pair that it overrules, and on every pair in a *tang
 Each call of `explain` or `voters` may read all the lists, and full sheets can lose a million precedences. So at that size, explain only those that you show.
 
 ## What's proved, checked and tested
-A list *outranks* another if it's more trusted, or equally trusted and earlier. The *accepted* precedences are those that the order respects.
+A list *outranks* another if it's more trusted, or equally trusted and earlier. The *accepted* precedences are those that the order respects. All that's checked or proved holds whichever keys are sent to the back.
 
 **Checked on every call.** The searches aren't proved, but their answers are checked, and it's proved that none that breaks one of these rules gets past. So a search that broke one would cause a panic. The rules on neighbors aren't among them.
 - All three merges return every distinct key exactly once, and no other.
@@ -108,7 +122,8 @@ A list *outranks* another if it's more trusted, or equally trusted and earlier. 
 - A circle from `explain` starts with the overruled precedence and joins up. Its other steps are all accepted. By trust, they come from the same list or from those that outrank it. By vote, each is at least as strong, and names its first voter.
 
 **Proved of the code itself,** for calls that return:
-- The item that stands for a key is the first that has it, in the earliest list for `merge`, and in the list that outranks the others with that key for a ruling.
+- The item that stands for a key is the first that has it, in the earliest list for `merge`, and in the list that outranks the others with that key for a ruling. So naming keys never changes it.
+- The step that sends keys to the back returns the order that it was given if no list has a named key.
 - Read to its end, `overruled` yields every precedence that the order breaks, each once, and no other.
 - `explain` returns none exactly when the precedence wasn't overruled.
 - `voters` gives exactly the most trusted of the lists that state the precedence, lowest first.
@@ -123,6 +138,8 @@ A list *outranks* another if it's more trusted, or equally trusted and earlier. 
 - Adding less trusted lists doesn't change what a list loses among the keys that it already shared, or make it lose for the first time.
 - On generated lists, a shared item is followed by its most usual follower, and a list that shares no key stays in one piece.
 - Lists that agree get the same order by vote as by trust.
+- Named keys go right to the back, and the others keep their order, unless that would break a rule on overruling, change what a list loses among its shared keys, or leave an unnamed single-list item without its neighbor. Then they go as far as they can, and the same precedences are overruled as with no names. This is tried on generated lists, and on every two lists of four keys with any names. The other tests of neighbors and followers name no keys.
+- On generated lists, a whole merge gives the same order with names that no list has as with none.
 - Among equally few displaced keys, a list keeps its earliest ones, and they're reported by trust, then by list, then in the list's order.
 - The report of what's overruled starts with the most trusted list, a loss to the exact opposite is explained in two steps, and `merge`'s circle has at most one step from each list.
 

@@ -27,6 +27,10 @@ fn use_every_call<K: Key + Copy + Owned>(a: K, b: K) {
   vote = weave.merge_by_vote((lists + lists[1..]).map(items => Source { items }), key => key)
   if vote.order != lists[1] or vote.voters(b, a) != [1, 2] { panic("the first list is outvoted") }
   if vote.displaced().map(each => (each.list, each.key)) != [(0, b)] { panic("b is displaced") }
+
+  apart: List<List<K>> = [[a], [b]]
+  sent = weave.merge(apart, key => key, back: [a]) catch _ { panic("these lists share nothing") }
+  if sent != [b, a] { panic("a goes to the back") }
 }
 
 fn main() {
