@@ -97,8 +97,10 @@ pub fn Grounds.is_fair(self, chains: [Chain], ranks: [Int]) -> Bool {
     }
 
     // A node that was sent to the back may lose to thousands, and would need a sweep for each. But
-    // its anchor lost to them too, usually to the exact opposite.
+    // its anchor lost to them too, usually to the exact opposite. Counting those votes may read
+    // every chain, so a short sweep is quicker.
     if @anchors[lost.before] is some(anchor)
+        and ranks[lost.before] - ranks[lost.after] > chains.size
         and @accepted_step(lost.after, anchor, least, ranks) is some(first)
         and @accepted_step(anchor, lost.before, least, ranks) is some(second) {
       proof {
