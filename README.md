@@ -110,9 +110,9 @@ It counts the votes on each pair that it overrules, and on every pair in a *tang
 Each call of `explain` or `voters` may read all the lists, and full sheets can lose a million precedences. So at that size, explain only those that you show.
 
 ## What's proved, checked and tested
-A list *outranks* another if it's more trusted, or equally trusted and earlier. The *accepted* precedences are those that the order respects. All that's checked or proved holds whichever keys are sent to the back.
+A list *outranks* another if it's more trusted, or equally trusted and earlier. The *accepted* precedences are those that the order respects. All that's checked or proved holds whichever keys are sent to the back. But no check or proof says that named keys reach the back, that the others keep their order, or that an item stays beside its neighbor. Those rules are only tested.
 
-**Checked on every call.** The searches aren't proved, but their answers are checked, and it's proved that none that breaks one of these rules gets past. So a search that broke one would cause a panic. The rules on neighbors aren't among them.
+**Checked on every call.** The code that finds an order or a circle isn't proved, but the checks on its answer are. So a call would panic rather than return an answer that breaks one of these rules.
 - All three merges return every distinct key exactly once, and no other.
 - If some order respects all the lists, all three return one that does.
 - When `merge` fails, each step of its circle is in the list that it names, the steps join up, and no order respects all the lists.
@@ -123,7 +123,7 @@ A list *outranks* another if it's more trusted, or equally trusted and earlier. 
 
 **Proved of the code itself,** for calls that return:
 - The item that stands for a key is the first that has it, in the earliest list for `merge`, and in the list that outranks the others with that key for a ruling. So naming keys never changes it.
-- The step that sends keys to the back returns the order that it was given if no list has a named key.
+- Naming no keys, or only keys that no list has, changes nothing. That's proved of the step that moves keys to the back, and only tested for a whole merge.
 - Read to its end, `overruled` yields every precedence that the order breaks, each once, and no other.
 - `explain` returns none exactly when the precedence wasn't overruled.
 - `voters` gives exactly the most trusted of the lists that state the precedence, lowest first.
@@ -138,7 +138,7 @@ A list *outranks* another if it's more trusted, or equally trusted and earlier. 
 - Adding less trusted lists doesn't change what a list loses among the keys that it already shared, or make it lose for the first time.
 - On generated lists, a shared item is followed by its most usual follower, and a list that shares no key stays in one piece.
 - Lists that agree get the same order by vote as by trust.
-- Named keys go right to the back, and the others keep their order, unless that would break a rule on overruling, change what a list loses among its shared keys, or leave an unnamed single-list item without its neighbor. Then they go as far as they can, and the same precedences are overruled as with no names. This is tried on generated lists, and on every two lists of four keys with any names. The other tests of neighbors and followers name no keys.
+- Named keys go right to the back, and the others keep their order, unless that would break a rule on overruling, change what a list loses among its shared keys, or leave an unnamed single-list item without its neighbor. In those cases, the same precedences are overruled as with no names. This is tried on generated lists, and on every two lists of four keys with any names. A key that can't reach the back should go as far as it can, but the tests miss cases where it stops short (see REVIEWS.md). The other tests of neighbors and followers name no keys.
 - On generated lists, a whole merge gives the same order with names that no list has as with none.
 - Among equally few displaced keys, a list keeps its earliest ones, and they're reported by trust, then by list, then in the list's order.
 - The report of what's overruled starts with the most trusted list, a loss to the exact opposite is explained in two steps, and `merge`'s circle has at most one step from each list.
