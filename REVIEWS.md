@@ -30,3 +30,35 @@ These follow the rules as written, or come from two rules that conflict, but cou
 - A key that can't move stops an unrelated one from changing sides. With `a b c z`, `z x a b c` and `p q` twice, by trust or by vote, naming x puts it last. Naming p and then x leaves x first. NOTES.md allows this, but README.md doesn't warn of it.
 - A place that a named key leaves isn't given out again. With `id notes`, `id city total` and `qty total`, naming notes gives `id qty city total notes`, so city keeps qty from its neighbor, though city could be beside id. Rule 6 asks for `id city qty total notes`, but the ticket says that the other keys keep their order. NOTES.md doesn't list this clash.
 - An unnamed single-list item loses its only neighbor if that's a named single-list key. With `memo notes` and `id price`, naming notes gives `memo id price notes`. The ticket and rule 6 allow it, but README.md says in bold that such an item keeps a neighbor.
+
+## 2027-01-08, second review, at 5d6e9ae
+The code hasn't changed, so the four bugs above are still open. I looked at what that review didn't, from a separate program, and found three more. All three are in the vote, with no names.
+
+These held:
+- On 40,000 random cases, by trust and by vote, with and without names: rule 7 held, and no row of unnamed single-list items was parted. With no names, no item missed a free place beside its neighbor, and empty lists changed nothing.
+- On 6,000 larger ones, of up to 45 lists with blocks of columns moved: an independent model accepted all 1.5 million explanations, and unnamed keys that always come as a pair stayed together.
+- Calls from a user's `stet run` and `stet test` at full size, huge and negative keys, odd text, large items, and reading a report twice.
+
+### Bugs
+1. **A vote tears columns from their neighbors, when the sheets only disagree about where `total` goes.**
+   - Input: `total id street city` three times, then `id name street apt city total` twice, all equally trusted.
+   - Right: `total id name street apt city`, as by trust. It meets rule 8, and displaces only total. SPEC.md says that natural neighbors are kept together, and the vote's ticket (6182494) says that the rules on neighbors apply where strength leaves a choice. NOTES.md lets an order overrule more than the fewest, but no list disputes where name or apt goes.
+   - Got: **`name apt total id street city`**. It overrules id before name and street before apt, and reports name and apt as out of place. With every list written backward, it gives the right order, backward.
+   - Larger: 21 sheets of `total c0 … c499` that lack c9, c19, c29 and so on, then 19 of `c0 … c499 total`. The order begins `c9 c19 … c499 total c0`, with 969 keys displaced. By trust, 19 are.
+   - A list that agrees can set it off. `total id street city` with trust 2 and `id name street apt city total` with trust 1 give the right order. Add `street apt` with trust 0, and it's `apt total id name street city`.
+
+2. **A vote takes minutes when the sheets come in just two layouts.**
+   - Input: forty equally trusted sheets of `c0 … c14999`, of which the first 19 have their first 1,000 columns moved to the end.
+   - Right: seconds. There's no tangle, and README.md says that votes are counted on each pair that's overruled. With only one such sheet, the same pairs are overruled in under 20 s. By trust, it takes 0.2 s.
+   - Got: **141 s**. With 500 sheets of 500 columns, of which the first 200 have their halves swapped, it takes 45 s, though five such sheets, with two swapped, take 0.01 s. With 1,000 of 1,000 and 400 swapped, I stopped it after **eight minutes**, and by trust it takes 0.3 s.
+
+3. **One moved column in one sheet makes a vote of a thousand or two sheets take about a minute.**
+   - Input: 1,000 equally trusted sheets of `c0 … c14999 total`, except that sheet 0 has `total` in front.
+   - Right: about the 3.5 s that it takes when they all agree, or the 3.1 s by trust. There's no tangle, and only 15,000 pairs are overruled. README.md and NOTES.md only excuse tens of thousands of lists that contradict one another.
+   - Got: **83 s**. With 2,000 sheets of 2,000 columns it takes over 50 s, against 1.1 s when they agree.
+
+### For the owner to decide
+README.md or NOTES.md allows each of these, but they could hurt a user.
+- By trust, a list that states no precedence at all can move a column away from its neighbors. `total id street city`, then `id street apt city total` twice, gives `total id street apt city`. Put a list of just `apt` first, and it's `apt total id street city`, with apt reported as out of place in both full sheets.
+- The least trusted list can send a better list's own column right across. `id a b c total` with trust 2 and `total memo id a b c` with trust 1 give `memo id a b c total`. Add `row id` with trust 0, and both rulings give `row id a b c total memo`, and report memo as out of place. Should row queue behind memo instead?
+- Explaining every loss is slow well below the full size that README.md warns of. By trust, `c499 c0` and then 39 sheets of `c0 … c499` merge in 6 ms, and their 19,461 losses take 2.8 s to explain. With 5,000 columns, I stopped it after five minutes.
