@@ -1,6 +1,8 @@
 // Votes on sheets that disagree about where one column goes.
 
+import random
 import weave { Ruling, Source }
+import ./model
 
 fn sheets(line: Str, count: Size = 1, trust: Int = 0) -> List<Source<Text>> {
   List.filled(count, Source { items: line.words().map(word => copy word), trust })
@@ -44,4 +46,57 @@ test "only total is displaced when the winning sheets lack every tenth column" {
   ruling = vote(sheets("total {most.join(" ")}", 21) + sheets("{all.join(" ")} total", 19))
   expect ruling.order.join(" ") == "total {all.join(" ")}"
   expect displaced(ruling) == List.filled_by(19, i => "{21 + i} total")
+}
+
+// Keys below this are in both layouts.
+const total = 100
+
+// Returns the common keys, with rows of up to three others in their gaps, and total anywhere.
+fn layout(common_count: Int, first_own: Int, edit rng: random.Rng) -> List<Int> {
+  var keys = List<Int>()
+  for common in 0..=common_count {
+    for _ in 0..rng.below(6) - 2 { keys.push(first_own + keys.size) }
+    if common < common_count { keys.push(common) }
+  }
+
+  keys.insert(rng.below(keys.size + 1), total)
+  keys
+}
+
+// Returns a few sheets of each layout, in any order. Some have a column of their own, and sometimes
+// a less trusted sheet has any of the columns in any order.
+fn sheets_of(layouts: [List<Int>], edit rng: random.Rng) -> List<Source<Int>> {
+  var sources = List<Source<Int>>()
+  for keys in layouts {
+    for _ in 0..=rng.below(4) {
+      var items = copy keys
+      if rng.below(3) == 0 { items.insert(rng.below(items.size + 1), 1000 + sources.size) }
+      sources.push(Source { items, trust: rng.below(4) / 3 })
+    }
+  }
+
+  var odd = model.distinct(sources.flat_map(source => source.items))
+  rng.shuffle(edit odd)
+  sources.push(Source { items: odd.first_items(rng.below(6)), trust: -1 })
+  rng.shuffle(edit sources)
+  sources
+}
+
+test "a row of shared columns stays between neighbors that both layouts have" {
+  for seed in 0..3000 {
+    var rng = random.new(u64(seed))
+    common_count = 2 + rng.below(4)
+    layouts = [layout(common_count, 200, edit rng), layout(common_count, 300, edit rng)]
+    sources = sheets_of(layouts, edit rng)
+    lists = sources.map(source => source.items)
+    order = weave.merge_by_vote(sources, key => key).order
+    for keys in layouts {
+      for common in 1..common_count {
+        start = keys.find(common - 1) else panic("both layouts have it")
+        end = keys.find(common) else panic("both layouts have it")
+        row = keys[start..=end].filter(key => model.is_shared(key, lists))
+        if not row.has(total) { expect model.respects(order, row) }
+      }
+    }
+  }
 }
