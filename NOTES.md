@@ -18,6 +18,7 @@ Sending keys to the back can clash with the rules below. The ticket doesn't lift
 9. Take its displaced keys out of a list, and the order respects what's left. No fewer would do.
 10. Naming no keys, or only keys that no list has, changes nothing.
 11. Naming keys never changes which item stands for a key.
+12. When two layouts disagree only about where one column goes, a vote keeps a shared column between its two neighbors, if both layouts have them and neither is that column.
 
 ## Other rules that a user would notice
 - A key that's repeated in one list is no contradiction, and the repeat isn't reported.
@@ -36,6 +37,7 @@ Sending keys to the back can clash with the rules below. The ticket doesn't lift
 - `overruled` starts with the most trusted list. A pair of keys is reported once for each list that lost on it.
 - A ruling's order may not be the one that overrules the fewest precedences, or displaces the fewest keys.
 - A precedence's voters are the most trusted of the lists that state it. The stronger precedence has the more trusted voters, or else more voters, or else the earlier first voter.
+- Of equally strong precedences, a vote first tries those between neighbors, from the start of their first voter, and then the rest, from its end. A key's neighbor there is the nearest earlier key whose precedence with it is no weaker.
 - In a vote, lists that agree get the order that they get by trust, and the same item stands for each key.
 - By vote, each step of a circle after the first names its first voter, and there are two steps if the exact opposite is stronger.
 - Among equally few displaced keys, a list keeps its first key if it can, then its second, and so on. They're reported by trust, then by list, then in the list's order.

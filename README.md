@@ -81,9 +81,11 @@ The lists still come first, so there are two exceptions. Neither is an error, or
 ## How the order is chosen
 Before any keys are sent to the back:
 - In a vote, the stronger of two precedences has the more trusted voters, or else more voters, or else the earlier first voter. A precedence is overruled only for a circle of accepted ones that are each at least as strong. So a majority can lose, but only to others that are no weaker.
+- Where strength leaves a choice, a shared column or a row of them stays between its neighbors, and loses its precedence with the column that moved. So `total id street city` three times and `id name street apt city total` twice give `total id name street apt city`.
+- If it can't stay between both, as when the column that moved is one of them, it stays with **the neighbor before it**. That rule doesn't ask which of the two moved, so the column can be carried along: `id city total` three times and `total row id city` twice give `id city total row`, with row displaced too.
 - An item that's in only one list goes directly after its neighbor there, or directly before its other neighbor if that place is taken. Several such items in a row stay together.
 - A shared item is followed by the one that follows it in the most lists, among those that can come next. Other ties go to the earlier or more trusted list.
-- A contradiction can limit both of those rules. NOTES.md has the details.
+- A contradiction can limit those last two rules. NOTES.md has the details.
 - If a list repeats a key, only its first place there counts.
 - The item that stands for a key is the first that has it, in the earliest or most trusted list.
 
@@ -138,6 +140,7 @@ A list *outranks* another if it's more trusted, or equally trusted and earlier. 
 - Adding less trusted lists doesn't change what a list loses among the keys that it already shared, or make it lose for the first time.
 - On generated lists, a shared item is followed by its most usual follower, and a list that shares no key stays in one piece.
 - Lists that agree get the same order by vote as by trust.
+- On generated sheets in two layouts that only disagree about one column, a vote keeps each row of shared columns between its neighbors, if both layouts have them and neither is that column. Which neighbor it keeps otherwise is tried by examples, and against a plain model of how ties are broken.
 - Named keys go right to the back, and the others keep their order, unless that would break a rule on overruling, change what a list loses among its shared keys, or leave an unnamed single-list item without its neighbor. In those cases, the same precedences are overruled as with no names. This is tried on generated lists, and on every two lists of four keys with any names. A key that can't reach the back should go as far as it can, but the tests miss cases where it stops short (see REVIEWS.md). The other tests of neighbors and followers name no keys.
 - On generated lists, a whole merge gives the same order with names that no list has as with none.
 - Among equally few displaced keys, a list keeps its earliest ones, and they're reported by trust, then by list, then in the list's order.

@@ -10,8 +10,11 @@ import ./chains { Chain, Node }
 import ./closure { Closure }
 import ./polling { Poll, Strength }
 
-// The nodes that one chain has in a tangle, in its own order.
-type Part { chain: Size, nodes: List<Node> }
+// The positions where one chain has the nodes of a tangle, lowest first.
+type Part { chain: Size, positions: List<Int> }
+
+// A precedence, by its two positions in the chain of its first voter.
+type Pair = (u32, u32)
 
 pub data Verdict {
   // Some order respects all of these.
@@ -25,30 +28,34 @@ pub fn amend(chains: [Chain], poll: Poll, node_count: Size) -> Verdict {
   components = unbeaten_components(chains, poll, node_count)
   var tangles = Map<Int, List<Part>>()
   for chain, nodes in chains {
-    sorted = nodes.sorted_by(node => components[node])
-    for part in sorted.chunks_by(node => components[node]) {
-      if part.size == 1 { continue }
-      tangles.get_or_insert(components[part[0]], []).push(Part { chain, nodes: part })
+    sorted = List.filled_by(nodes.size, at => at).sorted_by(at => components[nodes[at]])
+    for positions in sorted.chunks_by(at => components[nodes[at]]) {
+      if positions.size == 1 { continue }
+      tangles.get_or_insert(components[nodes[positions[0]]], []).push(Part { chain, positions })
     }
   }
 
-  var depths = List.filled(node_count, 0), decisive = List<(Node, Node)>()
+  // `members` has each node's number within its tangle.
+  var members = List.filled(node_count, 0), depths = List.filled(node_count, 0)
+  var decisive = List<(Node, Node)>()
   for _, parts in tangles {
-    var members = Map<Node, u32>()
-    for part in parts {
-      for node in part.nodes { _ = members.get_or_insert(node, u32(members.size)) }
-    }
+    nodes = Set.of(parts.flat_map(part => part.positions.map(at => chains[part.chain][at]))).keys()
+    for member, node in nodes { members[node] = member }
 
-    var closure = Closure(members.size)
-    nodes = members.keys()
-    pairs = pairs_by_strength(parts, members, poll)
+    var closure = Closure(nodes.size)
+    pairs = pairs_by_strength(parts, chains, poll)
     for strength in reverse pairs.keys().sorted_by(strength => strength.weight()) {
-      for (before, after) in pairs[strength] {
-        if closure.decide(before, after) { decisive.push((nodes[before], nodes[after])) }
+      (chain, tied) = (chains[strength.first_voter][..], pairs[strength][..])
+      nearest = nearest_pairs(tied, strength, chain, poll)
+      for round in [nearest[..], tied] {
+        for (start, end) in round {
+          (before, after) = (chain[start], chain[end])
+          if closure.decide(members[before], members[after]) { decisive.push((before, after)) }
+        }
       }
     }
 
-    for node, member in members { depths[node] = closure.depth(member) }
+    for member, node in nodes { depths[node] = closure.depth(member) }
   }
 
   amended = chains.map(chain => chain.sorted_by(node => (components[node], depths[node])))
@@ -85,26 +92,43 @@ fn is_beaten(before: Node, after: Node, poll: Poll) -> Bool {
   opposite.is_at_least(poll.strength(before, after) else panic("the chain states it"))
 }
 
-// Returns each precedence in a tangle once, by the numbers that `members` gives its nodes.
+// Returns each precedence in a tangle once.
 //
 // Equally strong ones have the same first voter, and are listed from the end of that chain. A tie
 // mustn't go by the tangle, or by distances in it, since those depend on less trusted chains too.
-fn pairs_by_strength(
-  parts: [Part],
-  members: Map<Node, u32>,
-  poll: Poll,
-) -> Map<Strength, List<(u32, u32)>> {
-  var pairs = Map<Strength, List<(u32, u32)>>()
+fn pairs_by_strength(parts: [Part], chains: [Chain], poll: Poll) -> Map<Strength, List<Pair>> {
+  var pairs = Map<Strength, List<Pair>>()
   for part in parts {
-    numbers = part.nodes.map(node => members[node])
-    for i, before in reverse part.nodes {
-      for j in i + 1..part.nodes.size {
-        if poll.first_voter(before, part.nodes[j]) != part.chain { continue }
-        strength = poll.strength(before, part.nodes[j]) else panic("the chain states it")
-        pairs.get_or_insert(strength, []).push((numbers[i], numbers[j]))
+    chain = chains[part.chain]
+    for i, start in reverse part.positions {
+      for end in part.positions[i + 1..] {
+        if poll.first_voter(chain[start], chain[end]) != part.chain { continue }
+        strength = poll.strength(chain[start], chain[end]) else panic("the chain states it")
+        pairs.get_or_insert(strength, []).push((u32(start), u32(end)))
       }
     }
   }
 
   pairs
+}
+
+// Returns those of the tied pairs that join a node to its neighbor, from the start of the chain.
+// They're tried first, so that a node that has moved can't drag another out from between its two.
+//
+// The neighbor is the nearest earlier node whose precedence with it is at least this strong. So it
+// makes no difference if the chain has nodes in between that the other voters lack.
+fn nearest_pairs(tied: [Pair], strength: Strength, chain: [Node], poll: Poll) -> List<Pair> {
+  var starts = Map<u32, u32>()
+  for (start, end) in tied { _ = starts.get_or_insert(end, start) }
+
+  var nearest = starts.map((end, start) => (start, end))
+  nearest.retain(((start, end)) => {
+    rival = chain[start + 1..end].find_last_where(node => {
+      (poll.strength(node, chain[end]) else panic("the chain states it")).is_at_least(strength)
+    })
+
+    rival is none
+  })
+
+  nearest.sorted_by(pair => pair.1)
 }

@@ -48,6 +48,28 @@ test "only total is displaced when the winning sheets lack every tenth column" {
   expect displaced(ruling) == List.filled_by(19, i => "{21 + i} total")
 }
 
+test "a column stays in place when only the first of its sheets has others around it" {
+  ruling = vote(
+    sheets("total id name street city", 3)
+      + sheets("id name apt street city total")
+      + sheets("id apt city total")
+  )
+
+  expect ruling.order.join(" ") == "total id name apt street city"
+}
+
+test "a row whose neighbor is the column that moved stays with the neighbor before it" {
+  moved_up = vote(sheets("total id city", 3) + sheets("id city zip fax total", 2))
+  expect moved_up.order.join(" ") == "total id city zip fax"
+  moved_down = vote(sheets("id city total", 3) + sheets("total row key id city", 2))
+  expect moved_down.order.join(" ") == "id city total row key"
+}
+
+test "a column whose neighbors changed places doesn't go along with total" {
+  ruling = vote(sheets("total id street city zip", 3) + sheets("id city apt street zip total", 2))
+  expect ruling.order.join(" ") == "total id street city apt zip"
+}
+
 // Keys below this are in both layouts.
 const total = 100
 

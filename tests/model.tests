@@ -96,12 +96,29 @@ pub fn is_fair_vote(order: [Int], lists: [List<Int>], trusts: [Int]) -> Bool {
   })
 }
 
-// Returns the precedences that close no circle with those before them, from the strongest down.
-// Equally strong ones are tried from the end of their first voter.
+// Says whether the pair's keys are neighbors in its first voter, without counting keys whose
+// precedence with the second one is weaker.
+fn are_neighbors(lists: [List<Int>], trusts: [Int], pair: (Int, Int)) -> Bool {
+  list = lists[voters(lists, trusts, pair.0, pair.1)[0]]
+  between = list.filter(key => has_before(list, pair.0, key) and has_before(list, key, pair.1))
+  between.all(key => strength(lists, trusts, (key, pair.1)) < strength(lists, trusts, pair))
+}
+
+// Returns the precedences that close no circle with those before them, from the strongest down. Of
+// equally strong ones, neighbors are tried from the start of their first voter, and then the rest
+// from its end.
 pub fn ranked_pairs(lists: [List<Int>], trusts: [Int]) -> List<(Int, Int)> {
-  stated = Set.of(ranking(trusts).flat_map(list => precedences(lists[list]))).keys()
+  stated = Set.of(lists.flat_map(list => precedences(list))).keys()
+  rising = stated.sorted_by(pair => {
+    list = lists[voters(lists, trusts, pair.0, pair.1)[0]]
+    start = list.find(pair.0) else panic("a voter has both keys")
+    end = list.find(pair.1) else panic("a voter has both keys")
+    turn = if are_neighbors(lists, trusts, pair) { (1, -end) } else { (0, start) }
+    (strength(lists, trusts, pair), turn)
+  })
+
   var accepted = List<(Int, Int)>()
-  for (before, after) in reverse stated.sorted_by(pair => strength(lists, trusts, pair)) {
+  for (before, after) in reverse rising {
     if not leads_to(accepted, after, before) { accepted.push((before, after)) }
   }
 
