@@ -1,5 +1,6 @@
 // Times large votes on sheets that have a lot in common.
 
+import random
 import weave { Ruling, Source }
 
 type Sheets = List<List<Text>>
@@ -39,4 +40,83 @@ fn time_own_columns() {
   if shared != ["id", "city", "total"] { panic("the shared columns are out of order") }
 }
 
-fn main() { time_own_columns() }
+// How a sheet departs from the usual order.
+type Change = first_column_last | last_column_first | halves_swapped | backward | shuffled
+
+fn changed(take sheet: List<Text>, change: Change, edit rng: random.Rng) -> List<Text> {
+  cut = match change {
+    :first_column_last => 1
+    :last_column_first => sheet.size - 1
+    :halves_swapped => sheet.size / 2
+    :backward | :shuffled => 0
+  }
+
+  if change == :backward { sheet.reverse() }
+  if change == :shuffled { rng.shuffle(edit sheet) }
+  sheet[cut..] + sheet[..cut]
+}
+
+// Gives each sheet `row_count` rows of its own columns, anywhere.
+fn with_own_columns(
+  take sheets: Sheets,
+  row_count: Size,
+  row_size: Size,
+  edit rng: random.Rng,
+) -> Sheets {
+  for at, edit sheet in sheets {
+    var gaps = List.filled(sheet.size + 1, List<Text>())
+    for row in 0..row_count {
+      gaps[rng.below(gaps.size)].append(columns("{at}_{row}_", row_size))
+    }
+
+    for gap, name in sheet { gaps[gap].push(name) }
+    sheet = gaps.flat_map(gap => gap)
+  }
+
+  sheets
+}
+
+// Returns the better of two times, since the machine may be busy.
+fn time_of(merge: fn()) -> Duration {
+  times = List.filled_by(2, _ => {
+    start = Clock.monotonic()
+    merge()
+    Clock.monotonic() - start
+  })
+
+  min(times[0], times[1])
+}
+
+fn time_by_vote(sheets: Sheets, back: [Text] = []) -> Duration {
+  sources = sheets.map(items => Source { items })
+  time_of(() => { _ = weave.merge_by_vote(sources, name => name, back) })
+}
+
+// A vote may take as long as one on `simpler`, and then what it takes to read the sheets and place
+// their columns, as the merge by trust does. The margin is wide, since the machine may be busy.
+fn expect_no_slower(label: Str, sheets: Sheets, simpler: Sheets, back: [Text] = []) {
+  sources = sheets.map(items => Source { items })
+  expected =
+    time_by_vote(simpler) + time_of(() => { _ = weave.merge_by_trust(sources, name => name, back) })
+
+  time = time_by_vote(sheets, back)
+  Console.print("{label}: {time.ms()} ms, against {expected.ms()} ms")
+  if time > expected * 6 + 100ms { panic("the vote is far slower than it needs to be") }
+}
+
+fn own_columns_add_little(change: Change, edit rng: random.Rng) {
+  var sheets = List.filled(40, columns("c", 200))
+  for edit sheet in sheets[..1 + rng.below(39)] { sheet = changed(sheet, change, edit rng) }
+  for (row_count, row_size) in [(1, 2_000), (100, 20), (2_000, 1)] {
+    label = "{change}, with {row_count} rows of {row_size} own columns"
+    wide = with_own_columns(sheets, row_count, row_size, edit rng)
+    expect_no_slower(label, wide, sheets)
+    expect_no_slower("{label}, and one named", wide, sheets, ["0_0_{row_size - 1}"])
+  }
+}
+
+fn main() {
+  var rng = random.new(1)
+  for change in Change.all { own_columns_add_little(change, edit rng) }
+  time_own_columns()
+}
