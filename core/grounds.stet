@@ -11,12 +11,7 @@ import ./ways { is_broken, is_forward, is_ranked }
 type Link { after: Node, strength: Strength }
 
 // Nearly every pair may be accepted, so `links` has only enough from each node to imply the rest.
-pub type Grounds {
-  pub readonly poll: Poll,
-  links: List<List<Link>>,
-  // For a node that's only in one chain, and that chain was rearranged, the last anchor before it.
-  anchors: List<Node?>,
-}
+pub type Grounds { pub readonly poll: Poll, links: List<List<Link>> }
   claim are_counted(@links, @poll)
 
 spec fn are_counted(links: [List<Link>], poll: Poll) -> Bool {
@@ -35,16 +30,11 @@ pub fn Grounds.new(
   claim identical(result.poll, old poll)
 
   // A circle through a node that's in only one chain goes along that chain, as it was rearranged.
-  var pairs = Set.of(decisive), anchors: List<Node?> = List.filled(ranks.size, none)
+  var pairs = Set.of(decisive)
   for chain in chains {
     rearranged = chain.sorted_by(node => ranks[node])
     if rearranged == chain { continue }
-    for i in 1..chain.size {
-      (before, after) = (rearranged[i - 1], rearranged[i])
-      pairs.add((before, after))
-      if poll.is_shared(after) { continue }
-      anchors[after] = if poll.is_shared(before) { before } else { anchors[before] }
-    }
+    for i in 1..chain.size { pairs.add((rearranged[i - 1], rearranged[i])) }
   }
 
   var links = List.filled(ranks.size, List<Link>())
@@ -54,7 +44,7 @@ pub fn Grounds.new(
     }
   }
 
-  Grounds { poll, links, anchors }
+  Grounds { poll, links }
 }
 
 // Says that accepted precedences, each at least this strong, lead to a node from `start`.
@@ -78,12 +68,47 @@ pub fn Grounds.is_fair(self, chains: [Chain], ranks: [Int]) -> Bool {
     }
   }
 
-  order = ranks_in(ranks)
-  var losses = BrokenSteps(chains, ranks), arrivals: List<Arrival?> = List.filled(ranks.size, none)
+  layouts = chains.map(chain => chain.filter(node => @poll.is_shared(node)))
+  @are_losses_fair(layouts, ranks) and chains.all(chain => @do_own_nodes_fit(chain, ranks))
+}
+
+// Reads the chain's nodes as the order has them, and says whether each that's in no other chain
+// agrees with those on either side. Its precedences are the weakest that the chain states, so if
+// the shared nodes' losses are fair, then accepted steps that are no weaker lead all along the
+// chain.
+fn Grounds.do_own_nodes_fit(self, chain: [Node], ranks: [Int]) -> Bool {
+  var positions = List.filled_by(chain.size, position => position)
+  positions.sort_by_int(position => ranks[chain[position]])
+  for i in 1..positions.size {
+    (before, after) = (chain[positions[i - 1]], chain[positions[i]])
+    if ranks[before] >= ranks[after] { return false }
+    if positions[i - 1] > positions[i]
+        and not (@poll.is_shared(before) and @poll.is_shared(after)) {
+      return false
+    }
+  }
+
+  true
+}
+
+// Counts the votes on each broken pair of shared nodes. A layout has one chain's shared nodes.
+fn Grounds.are_losses_fair(self, layouts: [Chain], ranks: [Int]) -> Bool {
+  spec is_sound = @poll.is_sound() and is_ranked(layouts, ranks)
+
+  claim if result and is_sound {
+    every step: Step {
+      if is_broken(layouts, ranks, step) and @poll.is_first(step) {
+        is_outvoted(@poll, ranks, step.before, step.after)
+      }
+    }
+  }
+
+  order = ranks_in(ranks).filter(node => @poll.is_shared(node))
+  var losses = BrokenSteps(layouts, ranks), arrivals: List<Arrival?> = List.filled(ranks.size, none)
   while losses.next() is some(lost) {
     invariant if is_sound {
       every step: Step {
-        if is_broken(chains, ranks, step) and @poll.is_first(step) {
+        if is_broken(layouts, ranks, step) and @poll.is_first(step) {
           losses.is_pending(step) or is_outvoted(@poll, ranks, step.before, step.after)
         }
       }
@@ -96,27 +121,11 @@ pub fn Grounds.is_fair(self, chains: [Chain], ranks: [Int]) -> Bool {
       continue
     }
 
-    // A node that was sent to the back may lose to thousands, and would need a sweep for each. But
-    // its anchor lost to them too, usually to the exact opposite. Counting those votes may read
-    // every chain, so a short sweep is quicker.
-    if @anchors[lost.before] is some(anchor)
-        and ranks[lost.before] - ranks[lost.after] > chains.size
-        and @accepted_step(lost.after, anchor, least, ranks) is some(first)
-        and @accepted_step(anchor, lost.before, least, ranks) is some(second) {
-      proof {
-        if is_sound {
-          outvoting.step_leads(@poll, ranks, least, first)
-          outvoting.step_leads(@poll, ranks, least, second)
-          outvoting.ways_join(@poll, ranks, least, lost.after, anchor, lost.before)
-        }
-      }
-
-      continue
-    }
-
     // A chain's losses to one node come together, with the farthest first, so they share a sweep.
     if not has_arrived(arrivals[lost.before], lost.after, least) {
-      @sweep(lost.after, order[ranks[lost.after]..ranks[lost.before]], ranks, edit arrivals)
+      start = order.partition_point(node => ranks[node] < ranks[lost.after])
+      end = order.partition_point(node => ranks[node] < ranks[lost.before])
+      @sweep(lost.after, order[start..end], ranks, edit arrivals)
       if not has_arrived(arrivals[lost.before], lost.after, least) { return false }
     }
 
@@ -124,18 +133,6 @@ pub fn Grounds.is_fair(self, chains: [Chain], ranks: [Int]) -> Bool {
       if arrivals[lost.before] is some(known) {
         outvoting.stronger_way_serves(@poll, ranks, known.strength, least, lost.after, lost.before)
       }
-    }
-  }
-
-  prove every step: Step {
-    if is_sound and is_broken(chains, ranks, step) {
-      is_outvoted(@poll, ranks, step.before, step.after)
-    }
-  } by {
-    if chains.find_where(chain => rules.puts_before(chain, step.before, step.after))
-        is some(chain) {
-      prove @poll.is_first(Step { ..step, chain })
-        and is_broken(chains, ranks, Step { ..step, chain })
     }
   }
 
