@@ -1,7 +1,7 @@
 // Times large votes on sheets that have a lot in common.
 
 import random
-import weave { Ruling, Source }
+import weave { Displaced, Ruling, Source }
 
 type Sheets = List<List<Text>>
 
@@ -38,6 +38,38 @@ fn time_own_columns() {
   rows = with_totals(sheet => ["id"] + columns("{sheet}_", 15_000) + ["city"])
   shared = quick_vote("all but three are", rows).order.filter(name => not name.contains("_"))
   if shared != ["id", "city", "total"] { panic("the shared columns are out of order") }
+}
+
+// The first `moved_count` sheets have their first `block_size` columns at the end.
+fn with_block_moved(take sheets: Sheets, moved_count: Size, block_size: Size) -> Sheets {
+  for edit sheet in sheets[..moved_count] { sheet = sheet[block_size..] + sheet[..block_size] }
+  sheets
+}
+
+fn time_swapped_halves() {
+  usual = columns("c", 500)
+  ruling =
+    quick_vote("500 sheets in two layouts", with_block_moved(List.filled(500, usual), 200, 250))
+  displaced = List.filled_by(200, list => usual[..250].map(key => Displaced { list, key }))
+  if ruling.order != usual or ruling.displaced() != displaced.flat_map(own => own) {
+    panic("the first half should be displaced in 200 sheets")
+  }
+}
+
+// Each of these takes some ten seconds, so they're only timed once.
+fn time_moved_block(edit rng: random.Rng) {
+  usual = columns("c", 15_000)
+  one = with_block_moved(List.filled(40, usual), 1, 1_000)
+  many = with_own_columns(with_block_moved(List.filled(40, usual), 19, 1_000), 5, 1, edit rng)
+  times = [one, many].map(sheets => {
+    start = Clock.monotonic()
+    order = weave.merge_by_vote(sheets.map(items => Source { items }), name => name).order
+    if order.filter(name => not name.contains("_")) != usual { panic("the majority should win") }
+    Clock.monotonic() - start
+  })
+
+  Console.print("a block moved in 19 sheets: {times[1].ms()} ms, and in one: {times[0].ms()} ms")
+  if times[1] > times[0] * 5 { panic("the vote is far slower than it needs to be") }
 }
 
 // How a sheet departs from the usual order.
@@ -119,4 +151,6 @@ fn main() {
   var rng = random.new(1)
   for change in Change.all { own_columns_add_little(change, edit rng) }
   time_own_columns()
+  time_swapped_halves()
+  time_moved_block(edit rng)
 }
