@@ -147,10 +147,36 @@ fn own_columns_add_little(change: Change, edit rng: random.Rng) {
   }
 }
 
+fn repeated_layouts_add_little(change: Change, edit rng: random.Rng) {
+  for (sheet_count, column_count) in [(100, 400), (400, 200)] {
+    usual = columns("c", column_count)
+    odd = changed(usual, change, edit rng)
+    once = [odd] + List.filled(sheet_count - 1, usual)
+    odd_count = sheet_count / 4 + rng.below(sheet_count / 2)
+    var sheets = List.filled(odd_count, odd) + List.filled(sheet_count - odd_count, usual)
+    rng.shuffle(edit sheets)
+
+    label = "{change}, in {odd_count} of {sheet_count} sheets"
+    expect_no_slower(label, sheets, once)
+    expect_no_slower("{label}, with own columns", with_own_columns(sheets, 3, 1, edit rng), once)
+  }
+}
+
+// The sheets that win shouldn't cost a count each, either.
+fn time_many_winners() {
+  sheets = with_block_moved(List.filled(2_000, columns("c", 2_000)), 1, 1)
+  _ = quick_vote("a column moved in one of 2,000 sheets", sheets)
+}
+
 fn main() {
   var rng = random.new(1)
-  for change in Change.all { own_columns_add_little(change, edit rng) }
+  for change in Change.all {
+    own_columns_add_little(change, edit rng)
+    repeated_layouts_add_little(change, edit rng)
+  }
+
   time_own_columns()
   time_swapped_halves()
+  time_many_winners()
   time_moved_block(edit rng)
 }
