@@ -72,6 +72,21 @@ pub fn find_shared(chains: [Chain], node_count: Size) -> List<Bool> {
   counts.map(count => count > 1)
 }
 
+// Empties each chain that's the same as an earlier one, so that the others keep their numbers.
+pub fn without_repeats(chains: [Chain]) -> List<Chain> {
+  claim result.size == chains.size
+  claim every at, chain in result {
+    chain == chains[at] or (chain.is_empty() and chains[..at].has(chains[at]))
+  }
+
+  var seen = Set<Chain>(), firsts = List<Chain>()
+  for chain in chains {
+    firsts.push(if seen.add(chain) { chain } else { [] })
+  }
+
+  firsts
+}
+
 // Returns each number's position in a list that has all of 0..order.size.
 pub fn ranks_in(order: [Int]) -> List<Int> {
   claim result.size == order.size

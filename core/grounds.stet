@@ -1,7 +1,7 @@
 // The accepted precedences that a vote's losses would have closed circles with.
 
 import graph { Graph }
-import ./chains { Chain, Node, Step, ranks_in }
+import ./chains { Chain, Node, Step, ranks_in, without_repeats }
 import ./outvoting { is_outvoted, is_strong, is_strong_way, leads }
 import ./overruling { BrokenSteps }
 import ./polling { Poll, Strength }
@@ -68,7 +68,7 @@ pub fn Grounds.is_fair(self, chains: [Chain], ranks: [Int]) -> Bool {
     }
   }
 
-  layouts = chains.map(chain => chain.filter(node => @poll.is_shared(node)))
+  layouts = without_repeats(chains.map(chain => chain.filter(node => @poll.is_shared(node))))
   @are_losses_fair(layouts, ranks) and chains.all(chain => @do_own_nodes_fit(chain, ranks))
 }
 
@@ -91,7 +91,8 @@ fn Grounds.do_own_nodes_fit(self, chain: [Node], ranks: [Int]) -> Bool {
   true
 }
 
-// Counts the votes on each broken pair of shared nodes. A layout has one chain's shared nodes.
+// Counts the votes on each broken pair of shared nodes. A layout has one chain's shared nodes, or
+// none if an earlier chain has the same.
 fn Grounds.are_losses_fair(self, layouts: [Chain], ranks: [Int]) -> Bool {
   spec is_sound = @poll.is_sound() and is_ranked(layouts, ranks)
 

@@ -6,7 +6,7 @@
 // The nodes of such circles make up *tangles*, and only the pairs within those have to be ranked.
 
 import ./amending { components_of }
-import ./chains { Chain, Node }
+import ./chains { Chain, Node, without_repeats }
 import ./closure { Closure }
 import ./polling { Poll, Strength }
 
@@ -25,9 +25,11 @@ pub data Verdict {
 
 // The chains have only their anchors.
 pub fn amend(chains: [Chain], poll: Poll, node_count: Size) -> Verdict {
-  components = unbeaten_components(chains, poll, node_count)
+  // A chain that repeats an earlier one still votes, but has no new precedence to decide.
+  layouts = without_repeats(chains)
+  components = unbeaten_components(layouts, poll, node_count)
   var tangles = Map<Int, List<Part>>()
-  for chain, nodes in chains {
+  for chain, nodes in layouts {
     sorted = List.filled_by(nodes.size, at => at).sorted_by(at => components[nodes[at]])
     for positions in sorted.chunks_by(at => components[nodes[at]]) {
       if positions.size == 1 { continue }
@@ -69,13 +71,14 @@ pub fn amend(chains: [Chain], poll: Poll, node_count: Size) -> Verdict {
 // since a can beat b and b beat c without a beating c.
 fn unbeaten_components(chains: [Chain], poll: Poll, node_count: Size) -> List<Int> {
   components = components_of(chains, node_count)
+  chain_count = chains.count(chain => not chain.is_empty())
   var sizes = List.filled(node_count, 0), sorted = copy chains
   for component in components { sizes[component] += 1 }
   for edit nodes in sorted {
     for last in 1..nodes.size {
       // Each chain counts the votes again. So with many chains and few nodes, it's quicker to leave
       // the whole component as one tangle, which gives the same answer.
-      if sizes[components[nodes[last]]] < chains.size { continue }
+      if sizes[components[nodes[last]]] < chain_count { continue }
       for at in reverse 0..last {
         (before, after) = (nodes[at], nodes[at + 1])
         if components[before] != components[after] or not is_beaten(before, after, poll) { break }
