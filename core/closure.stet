@@ -10,9 +10,11 @@ pub fn Closure.new(member_count: Size) -> Closure {
   Closure { earlier: sets, later: sets }
 }
 
+pub fn Closure.is_decided(self, a: Size, b: Size) -> Bool { @later[a].has(b) or @earlier[a].has(b) }
+
 // Puts one member before another and returns true, unless their order is already decided.
 pub fn Closure.decide(edit self, before: Size, after: Size) -> Bool {
-  if @later[before].has(after) or @earlier[before].has(after) { return false }
+  if @is_decided(before, after) { return false }
 
   var starts = copy @earlier[before], goals = copy @later[after]
   starts.remove_all(@earlier[after])

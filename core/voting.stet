@@ -40,7 +40,7 @@ pub fn amend(chains: [Chain], poll: Poll, node_count: Size) -> Verdict {
   // `members` has each node's number within its tangle.
   var members = List.filled(node_count, 0), depths = List.filled(node_count, 0)
   var decisive = List<(Node, Node)>()
-  for _, parts in tangles {
+  for tangle, parts in tangles {
     nodes = Set.of(parts.flat_map(part => part.positions.map(at => chains[part.chain][at]))).keys()
     for member, node in nodes { members[node] = member }
 
@@ -48,7 +48,10 @@ pub fn amend(chains: [Chain], poll: Poll, node_count: Size) -> Verdict {
     pairs = pairs_by_strength(parts, chains, poll)
     for strength in reverse pairs.keys().sorted_by(strength => strength.weight()) {
       (chain, tied) = (chains[strength.first_voter][..], pairs[strength][..])
-      nearest = nearest_pairs(tied, strength, chain, poll)
+      nearest = nearest_pairs(tied, strength, chain, poll, (before, after) => {
+        components[before] == tangle and not closure.is_decided(members[before], members[after])
+      })
+
       for round in [nearest[..], tied] {
         for (start, end) in round {
           (before, after) = (chain[start], chain[end])
@@ -119,14 +122,22 @@ fn pairs_by_strength(parts: [Part], chains: [Chain], poll: Poll) -> Map<Strength
 // They're tried first, so that a node that has moved can't drag another out from between its two.
 //
 // The neighbor is the nearest earlier node whose precedence with it is at least this strong. So it
-// makes no difference if the chain has nodes in between that the other voters lack.
-fn nearest_pairs(tied: [Pair], strength: Strength, chain: [Node], poll: Poll) -> List<Pair> {
+// makes no difference if the chain has nodes in between that the other voters lack. The stronger
+// precedences in the tangle have been decided, so there's no need to count one that `is_open`.
+fn nearest_pairs(
+  tied: [Pair],
+  strength: Strength,
+  chain: [Node],
+  poll: Poll,
+  is_open: fn(Node, Node) -> Bool,
+) -> List<Pair> {
   var starts = Map<u32, u32>()
   for (start, end) in tied { _ = starts.get_or_insert(end, start) }
 
   var nearest = starts.map((end, start) => (start, end))
   nearest.retain(((start, end)) => {
     rival = chain[start + 1..end].find_last_where(node => {
+      if is_open(node, chain[end]) { return false }
       (poll.strength(node, chain[end]) else panic("the chain states it")).is_at_least(strength)
     })
 
