@@ -123,6 +123,11 @@ test "a named key that's held back doesn't part an item from its neighbor" {
   expect_order(lines, ["notes"], "id price notes x end")
 }
 
+test "a named key passes an item that can keep its other neighbor" {
+  expect_order(["id notes total", "id price total"], ["notes"], "id price notes total")
+  expect_order(["id notes total", "price total"], ["notes"], "id notes price total")
+}
+
 test "an item that's in only one list may change sides in a contradiction, and reports follow" {
   for ruling in rulings(["a b c z", "z x a b c"], []) {
     expect ruling.order.join(" ") == "x a b c z"
