@@ -128,6 +128,12 @@ test "a named key passes an item that can keep its other neighbor" {
   expect_order(["id notes total", "price total"], ["notes"], "id notes price total")
 }
 
+test "naming a key that can't move doesn't send an item along that has another neighbor" {
+  lines = ["id total", "id memo notes", "id notes", "id price tax", "id price tax"]
+  expect_order(lines, ["total", "notes"], "id memo price tax total notes")
+  expect_order(lines, ["price", "total", "notes"], "id memo price tax total notes")
+}
+
 test "an item that's in only one list may change sides in a contradiction, and reports follow" {
   for ruling in rulings(["a b c z", "z x a b c"], []) {
     expect ruling.order.join(" ") == "x a b c z"
