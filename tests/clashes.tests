@@ -32,6 +32,68 @@ fn Case.is_companion(self, key: Int) -> Bool {
   })
 }
 
+// Tries every way to put the named keys among the others, in front of `placed`, that keeps the same
+// losses and leaves each item a neighbor. Returns the first that `is_wanted`, where each place from
+// the back goes to a named key if it can, and then to the one that was named last.
+fn Case.farthest(
+  self,
+  others: [Int],
+  named: [Int],
+  placed: [Int],
+  is_wanted: fn([Int]) -> Bool,
+) -> List<Int>? {
+  left = others + named
+  if left.is_empty() {
+    return if @keeps_neighbors(placed) and is_wanted(placed) { placed } else { none }
+  }
+
+  for key in reverse others.last_items(1) + named {
+    is_held = @lists.any(list => {
+      list.has(key) and left.any(next => list.has(next) and model.has_before(@plain, key, next))
+    })
+
+    if is_held { continue }
+    found = @farthest(
+      others.filter(other => other != key),
+      named.filter(other => other != key),
+      [key] + placed,
+      is_wanted,
+    )
+
+    if found is not none { return found }
+  }
+
+  none
+}
+
+// No other places for the named keys are farther back, and an item that went along with one
+// couldn't have stayed beside the neighbor before it.
+fn Case.expect_no_better(self, order: [Int]) {
+  named = model.distinct(@back).filter(key => order.has(key))
+  others = order.filter(key => not named.has(key))
+  expect @farthest(others, named, [], _ => true) == order
+
+  stayed = others.filter(key => {
+    not others.any(passed => {
+      model.has_before(@plain, key, passed) and model.has_before(order, passed, key)
+    })
+  })
+
+  for key in others.filter(key => not stayed.has(key)) {
+    home = @lists.first_where(list => list.has(key)) else panic("each key has a list")
+    rest = others.filter(other => other != key)
+    for at in 0..=rest.size {
+      rival = rest[..at] + [key] + rest[at..]
+      if not model.respects(@plain, rival.filter(k => k == key or stayed.has(k))) { continue }
+      found = @farthest(rival, named, [], whole => home.any(previous => {
+        model.are_side_by_side(home, previous, key) and model.are_side_by_side(whole, previous, key)
+      }))
+
+      expect found is none
+    }
+  }
+}
+
 fn Case.expect_right(self, order: [Int], is_fair: fn([Int]) -> Bool) {
   expect model.has_each_key_once(order, @lists)
   expect is_fair(order) and @keeps_shared_losses(order) and @keeps_neighbors(order)
@@ -43,6 +105,7 @@ fn Case.expect_right(self, order: [Int], is_fair: fn([Int]) -> Bool) {
   }
 
   expect @keeps_losses(order)
+  @expect_no_better(order)
   named = model.distinct(@back)
   along = @plain.filter(key => {
     @is_companion(key) and named.any(next => model.are_side_by_side(@plain, key, next))
@@ -120,6 +183,26 @@ test "lists that mostly agree, with a few names" {
 
     back = List.filled_by(1 + rng.below(4), _ => rng.below(key_count + 1))
     expect_right_orders(lists, lists.map(_ => rng.below(2)), back)
+  }
+}
+
+// Returns short lists that agree on a few shared keys, and whose own keys compete for places.
+fn crowded_lists(edit rng: random.Rng) -> List<List<Int>> {
+  var lists = List.filled(3 + rng.below(3), List<Int>())
+  for i, edit list in lists {
+    list = List.filled_by(4, key => key).filter(_ => rng.below(2) == 0)
+    list.insert(rng.below(list.size + 1), 4 + i)
+  }
+
+  lists
+}
+
+test "lists whose own keys compete for places, with a few names" {
+  for seed in 0..3000 {
+    var rng = random.new(u64(seed))
+    lists = crowded_lists(edit rng)
+    back = List.filled_by(1 + rng.below(4), _ => rng.below(4 + lists.size))
+    expect_right_orders(lists, lists.map(_ => 0), back)
   }
 }
 
