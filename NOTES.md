@@ -19,6 +19,7 @@ Sending keys to the back can clash with the rules below. The ticket doesn't lift
 10. Naming no keys, or only keys that no list has, changes nothing.
 11. Naming keys never changes which item stands for a key.
 12. When two layouts disagree only about where one column goes, a vote keeps a shared column between its two neighbors, if both layouts have them and neither is that column.
+13. A named key goes as far back as accepted precedences and single-list items' neighbors allow.
 
 ## Other rules that a user would notice
 - A key that's repeated in one list is no contradiction, and the repeat isn't reported.
@@ -42,5 +43,5 @@ Sending keys to the back can clash with the rules below. The ticket doesn't lift
 - By vote, each step of a circle after the first names its first voter, and there are two steps if the exact opposite is stronger.
 - Among equally few displaced keys, a list keeps its first key if it can, then its second, and so on. They're reported by trust, then by list, then in the list's order.
 - Named keys go to the back in the order in which they were first named, and the others keep their order. Only the clashes in the open questions change that.
-- After a clash, each named key goes as far back as it can without breaking a precedence that would have been accepted, or leaving an unnamed single-list item without its neighbor. Of those that could take a place, the one named last does.
+- After a clash, each named key goes as far back as it can without breaking a precedence that would have been accepted, or leaving an unnamed single-list item without a neighbor. Either of its two will do. Of those that could take a place, the one named last does.
 - Names never change what a list loses among its shared keys. If there's no clash, a single-list item may change sides in a contradiction, and the reports follow: by trust, naming x in `abcz, zxabc` gives `abczx`.

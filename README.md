@@ -76,7 +76,7 @@ Each merge takes an optional `back`, a list of keys (not items). They go to the 
 
 The lists still come first, so there are two exceptions. Neither is an error, or is reported.
 - **A named key doesn't pass a key that a list has after it,** unless that precedence is overruled for a circle. It goes as far back as it can, so with `id notes total`, naming only notes leaves it before total. Name both, in that order, to send both.
-- **An unnamed item that's in only one list keeps a neighbor.** If it's only beside a named key that several lists have, it goes along: with `memo notes`, `notes` and `id price`, naming notes gives `id price memo notes`.
+- **An unnamed item that's in only one list keeps a neighbor.** Either will do, so with `id notes total` and `id price total`, naming notes gives `id price notes total`. It goes along with a named key that several lists have only if it would otherwise have no neighbor: with `memo notes`, `notes` and `id price`, naming notes gives `id price memo notes`.
 
 ## How the order is chosen
 Before any keys are sent to the back:
@@ -141,7 +141,7 @@ A list *outranks* another if it's more trusted, or equally trusted and earlier. 
 - On generated lists, a shared item is followed by its most usual follower, and a list that shares no key stays in one piece.
 - Lists that agree get the same order by vote as by trust.
 - On generated sheets in two layouts that only disagree about one column, a vote keeps each row of shared columns between its neighbors, if both layouts have them and neither is that column. Which neighbor it keeps otherwise is tried by examples, and against a plain model of how ties are broken.
-- Named keys go right to the back, and the others keep their order, unless that would break a rule on overruling, change what a list loses among its shared keys, or leave an unnamed single-list item without its neighbor. In those cases, the same precedences are overruled as with no names. This is tried on generated lists, and on every two lists of four keys with any names. A key that can't reach the back should go as far as it can, but the tests miss cases where it stops short (see REVIEWS.md). The other tests of neighbors and followers name no keys.
+- Named keys go right to the back, and the others keep their order, unless that would break a rule on overruling, change what a list loses among its shared keys, or leave an unnamed single-list item without a neighbor. In those cases, the same precedences are overruled as with no names. This is tried on generated lists, and on every two lists of four keys with any names. Where a key can't reach the back, a search finds no better places for the named keys, and no item that went along with one but could have kept its other neighbor. The other tests of neighbors and followers name no keys.
 - On generated lists, a whole merge gives the same order with names that no list has as with none.
 - Among equally few displaced keys, a list keeps its earliest ones, and they're reported by trust, then by list, then in the list's order.
 - The report of what's overruled starts with the most trusted list, a loss to the exact opposite is explained in two steps, and `merge`'s circle has at most one step from each list.

@@ -16,6 +16,9 @@ type Deferral {
 // The neighbors from a node's chains that an order has directly beside it.
 type Neighbors { previous: Node? = none, next: Node? = none }
 
+// Each unnamed node either keeps its place in `staying`, or is the companion of the node after it.
+type Unnamed { staying: List<Node>, companions: List<Node?> }
+
 // `named` may repeat a node, and only the first time counts.
 pub fn send_back(take order: List<Node>, named: [Node], chains: [Chain]) -> List<Node> {
   claim if named.is_empty() { result == old order }
@@ -93,13 +96,18 @@ fn Deferral.as_far_as_allowed(self, order: [Node]) -> List<Node> {
 
   // A named node waits for the next node of each of its chains. These refer to it by its turn.
   var waits = List.filled(@named.size, 0), waiters = List.filled(order.size, List<Int>())
+
+  // For a node that's in one chain, its previous neighbor, if nothing from that chain parts them.
+  var leaders: List<Node?> = List.filled(order.size, none)
   for chain in @chains {
-    var nodes = copy chain
-    nodes.sort_by_int(node => ranks[node])
-    for i in 1..nodes.size {
-      turn = @turns[nodes[i - 1]] else continue
+    var positions = List.filled_by(chain.size, position => position)
+    positions.sort_by_int(position => ranks[chain[position]])
+    for i in 1..positions.size {
+      (before, after) = (chain[positions[i - 1]], chain[positions[i]])
+      if positions[i - 1] + 1 == positions[i] and not @is_shared[after] { leaders[after] = before }
+      turn = @turns[before] else continue
       waits[turn] += 1
-      waiters[nodes[i]].push(turn)
+      waiters[after].push(turn)
     }
   }
 
@@ -108,30 +116,56 @@ fn Deferral.as_far_as_allowed(self, order: [Node]) -> List<Node> {
     if count == 0 { ready.push(turn, (a, b) => a > b) }
   }
 
-  // A node that's only beside its next neighbor is that one's companion, and goes wherever it does.
-  // One that's beside its previous neighbor needs no help, since no other node waits for it.
-  var companions: List<Node?> = List.filled(order.size, none), others = List<Node>()
-  neighbors = @neighbors_in(ranks)
-  for node in order {
-    if neighbors[node] is Neighbors { previous: none, next: some(next) } and @is_tied(node, next) {
-      companions[next] = node
-    } else if not @is_named(node) {
-      others.push(node)
-    }
-  }
-
+  var unnamed = @sort_out(order, @neighbors_in(ranks), leaders, waiters)
   var placed = List<Node>(), companion: Node? = none
   loop {
     node = companion
       else ready.pop((a, b) => a > b).map(turn => @named[turn])
-      else others.pop()
+      else unnamed.staying.pop()
       else return placed.reversed()
 
     placed.push(node)
-    companion = companions[node]
+    companion = unnamed.companions[node]
     for turn in waiters[node] {
       waits[turn] -= 1
       if waits[turn] == 0 { ready.push(turn, (a, b) => a > b) }
     }
   }
+}
+
+// A node that can only be beside its next neighbor is that one's companion, and goes wherever it
+// does. One that will be beside its previous neighbor needs no help, since no other waits for it.
+fn Deferral.sort_out(
+  self,
+  order: [Node],
+  neighbors: [Neighbors],
+  leaders: [Node?],
+  waiters: [List<Int>],
+) -> Unnamed {
+  var companions: List<Node?> = List.filled(order.size, none), staying = List<Node>()
+
+  // Says which nodes can't pass all those that are staying so far.
+  var is_held = List.filled(order.size, false), holders = List<Node>()
+  for node in order {
+    if @is_named(node) { continue }
+
+    // Either all that's between the two is leaving, or the leader can come this far.
+    will_follow =
+      leaders[node] is some(leader) and (staying.last() == leader or not is_held[leader])
+    if neighbors[node].next is some(next) and @is_tied(node, next) and not will_follow {
+      companions[next] = node
+      continue
+    }
+
+    staying.push(node)
+    holders.push(node)
+    while holders.pop() is some(holder) {
+      if is_held[holder] { continue }
+      is_held[holder] = true
+      for turn in waiters[holder] { holders.push(@named[turn]) }
+      if companions[holder] is some(companion) { holders.push(companion) }
+    }
+  }
+
+  Unnamed { staying, companions }
 }
