@@ -1,10 +1,7 @@
 # Notes
 
 ## Open questions about the spec
-Sending keys to the back can clash with the rules below. The ticket doesn't lift them, so for now they win.
-1. Should a named key go to the back even though a list has another key after it? That would break rule 2, 4 or 8, so it only goes as far as it can: naming notes in `id notes price` changes nothing. Likewise, `notes total` stays in that order if total is named first.
-2. May an unnamed item that's in only one list be parted from a named key, if that leaves it with no neighbor? That would break rule 6, so it goes along, and may pass other keys: naming notes in `memo notes`, `notes`, `id price` gives `id price memo notes`.
-3. Should names settle a contradiction that could fairly go either way? They don't among shared keys. A less trusted list could hold the named key back, and so change what a better one loses, against rule 7.
+None.
 
 ## Rules that must always hold
 1. No column is lost, doubled or made up: every distinct key appears exactly once.
@@ -12,7 +9,7 @@ Sending keys to the back can clash with the rules below. The ticket doesn't lift
 3. A circle that I'm shown is real: each step is something that the named list says, and the steps lead back to where they began.
 4. A precedence is overruled only when it would close a circle with precedences already accepted from equally or more trusted lists.
 5. Nothing is overruled in silence: the report has exactly the precedences that the order breaks.
-6. An item that's in only one list stays beside a neighbor from that list, unless other such items need the places, or rule 4 lets it be beside neither, given the order of the shared keys. A named key that's in only one list may be parted from its neighbors.
+6. An item that's in only one list stays beside a neighbor from that list, unless other such items need the places, or rule 4 lets it be beside neither, given the order of the shared keys. A named key that's in only one list may leave its neighbors, even one that then has no other.
 7. Adding a less trusted list never changes what a better one loses among the keys that it already shared.
 8. A vote overrules a precedence only for a circle of accepted ones that are each at least as strong.
 9. Take its displaced keys out of a list, and the order respects what's left. No fewer would do.
@@ -30,7 +27,7 @@ Sending keys to the back can clash with the rules below. The ticket doesn't lift
 - Tens of thousands of lists that contradict one another needn't merge fast.
 - When single-list items compete for a place, a lone item beats a row of several, whose members at least have each other. Both beat an item that a contradiction has parted from both of its neighbors. Among equals, the earlier or more trusted list is nearer to the neighbor.
 - A shared item's followers are counted as if the single-list items weren't there, and after a contradiction, as if each list were rearranged to match the order.
-- A list that shares no key with any other is kept in one piece.
+- A list that shares no key with any other is kept in one piece, except that its named keys may leave it: naming notes in `memo notes`, `id price` gives `memo id price notes`.
 - If a contradiction parts an item's two neighbors, it prefers the one that moved less, and takes the other if that gives more items a place. Moves are counted among its list's shared keys, and a tie goes to the neighbor before it. If rule 4 lets it be beside neither, it goes between an item that came before it in its list and one that came after.
 - An item that changes sides breaks different precedences of its own list, and perhaps more. It does that even for an item from a less trusted list.
 - `merge` reports one circle, which has at most one step from each list, but may not be the shortest.
@@ -42,6 +39,9 @@ Sending keys to the back can clash with the rules below. The ticket doesn't lift
 - In a vote, lists that agree get the order that they get by trust, and the same item stands for each key.
 - By vote, each step of a circle after the first names its first voter, and there are two steps if the exact opposite is stronger.
 - Among equally few displaced keys, a list keeps its first key if it can, then its second, and so on. They're reported by trust, then by list, then in the list's order.
-- Named keys go to the back in the order in which they were first named, and the others keep their order. Only the clashes in the open questions change that.
+- Named keys go to the back in the order in which they were first named, and the others keep their order. Where that clashes with the lists, the lists come first, in the next three ways.
+- A named key doesn't pass a key that an accepted precedence has after it: naming notes in `id notes price` changes nothing. Likewise, `notes total` stays in that order if total is named first.
+- An unnamed single-list item goes along with a named shared key if it would otherwise have no neighbor, and only then. It may pass other keys: naming notes in `memo notes`, `notes`, `id price` gives `id price memo notes`.
+- Names never settle a contradiction among shared keys, even one that could fairly go either way.
 - After a clash, each named key goes as far back as it can without breaking a precedence that would have been accepted, or leaving an unnamed single-list item without a neighbor. Either of its two will do. Of those that could take a place, the one named last does.
 - Names never change what a list loses among its shared keys. If there's no clash, a single-list item may change sides in a contradiction, and the reports follow: by trust, naming x in `abcz, zxabc` gives `abczx`.

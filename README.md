@@ -76,7 +76,9 @@ Each merge takes an optional `back`, a list of keys (not items). They go to the 
 
 The lists still come first, so there are two exceptions. Neither is an error, or is reported.
 - **A named key doesn't pass a key that a list has after it,** unless that precedence is overruled for a circle. It goes as far back as it can, so with `id notes total`, naming only notes leaves it before total. Name both, in that order, to send both.
-- **An unnamed item that's in only one list keeps a neighbor.** Either will do, so with `id notes total` and `id price total`, naming notes gives `id price notes total`. It goes along with a named key that several lists have only if it would otherwise have no neighbor: with `memo notes`, `notes` and `id price`, naming notes gives `id price memo notes`.
+- **An unnamed item that's in only one list keeps a neighbor,** unless that's a named key that's in only one list too. Either will do, so with `id notes total` and `id price total`, naming notes gives `id price notes total`. It goes along with a named key that several lists have only if it would otherwise have no neighbor: with `memo notes`, `notes` and `id price`, naming notes gives `id price memo notes`.
+
+A named key that's in only one list may leave its neighbor, even one that then has no other, and even in a list that shares nothing. With just `memo notes` and `id price`, naming notes gives `memo id price notes`.
 
 ## How the order is chosen
 Before any keys are sent to the back:
@@ -138,7 +140,7 @@ A list *outranks* another if it's more trusted, or equally trusted and earlier. 
 - On generated lists that agree, no other order puts more single-list items beside a neighbor, and items that always come as a pair aren't parted.
 - After a contradiction, with the shared keys in the order that was chosen, no other places for the single-list items put more of them beside a neighbor, without breaking the rule on overruling. A row of them isn't parted. Which neighbor an item keeps is tried on every two orders of five keys, and who wins a contested place only by examples, both just by trust.
 - Adding less trusted lists doesn't change what a list loses among the keys that it already shared, or make it lose for the first time.
-- On generated lists, a shared item is followed by its most usual follower, and a list that shares no key stays in one piece.
+- On generated lists, a shared item is followed by its most usual follower, and with no keys named, a list that shares no key stays in one piece.
 - Lists that agree get the same order by vote as by trust.
 - On generated sheets in two layouts that only disagree about one column, a vote keeps each row of shared columns between its neighbors, if both layouts have them and neither is that column. Which neighbor it keeps otherwise is tried by examples, and against a plain model of how ties are broken.
 - Named keys go right to the back, and the others keep their order, unless that would break a rule on overruling, change what a list loses among its shared keys, or leave an unnamed single-list item without a neighbor. In those cases, the same precedences are overruled as with no names. This is tried on generated lists, and on every two lists of four keys with any names. Where a key can't reach the back, a search finds no better places for the named keys, and no item that went along with one but could have kept its other neighbor. The other tests of neighbors and followers name no keys.
