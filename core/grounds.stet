@@ -68,17 +68,77 @@ pub fn Grounds.is_fair(self, chains: [Chain], ranks: [Int]) -> Bool {
     }
   }
 
-  layouts = without_repeats(chains.map(chain => chain.filter(node => @poll.is_shared(node))))
-  @are_losses_fair(layouts, ranks) and chains.all(chain => @do_own_nodes_fit(chain, ranks))
+  shared = chains.map(chain => @shared_in(chain))
+  layouts = without_repeats(shared)
+  if not @are_losses_fair(layouts, ranks) { return false }
+  prove if is_sound { outvoting.are_shared_losses_fair(@poll, ranks) } by {
+    prove is_ranked(layouts, ranks)
+    prove every step: Step {
+      if is_broken(chains, ranks, step)
+          and @poll.is_shared(step.before)
+          and @poll.is_shared(step.after) {
+        is_outvoted(@poll, ranks, step.before, step.after)
+      }
+    } by {
+      if chains.find_where(chain => rules.puts_before(chain, step.before, step.after))
+          is some(chain) {
+        prove @poll.is_first(Step { ..step, chain })
+        prove rules.puts_before(shared[chain], step.before, step.after)
+        prove every earlier in 0..chain {
+          not rules.puts_before(shared[earlier], step.before, step.after)
+        }
+
+        prove is_broken(layouts, ranks, Step { ..step, chain })
+      }
+    }
+  }
+
+  for chain, nodes in chains {
+    invariant if is_sound {
+      every step: Step {
+        if step.chain < chain and is_broken(chains, ranks, step) {
+          is_outvoted(@poll, ranks, step.before, step.after)
+        }
+      }
+    }
+
+    var positions = List.filled_by(nodes.size, position => position)
+    positions.sort_by_int(position => ranks[nodes[position]])
+    if not @do_own_nodes_fit(nodes, positions, ranks) { return false }
+    proof {
+      if is_sound {
+        outvoting.all_losses_are_fair(@poll, ranks, chain, positions)
+      }
+    }
+  }
+
+  true
+}
+
+fn Grounds.shared_in(self, chain: [Node]) -> Chain {
+  claim every node_count: Int {
+    if ways.is_chain(chain, node_count) {
+      ways.is_chain(result, node_count) and every before: Node {
+        every after: Node {
+          rules.puts_before(result, before, after)
+            == (rules.puts_before(chain, before, after)
+              and @poll.is_shared(before)
+              and @poll.is_shared(after))
+        }
+      }
+    }
+  }
+
+  chain.filter(node => @poll.is_shared(node))
 }
 
 // Reads the chain's nodes as the order has them, and says whether each that's in no other chain
 // agrees with those on either side. Its precedences are the weakest that the chain states, so if
 // the shared nodes' losses are fair, then accepted steps that are no weaker lead all along the
 // chain.
-fn Grounds.do_own_nodes_fit(self, chain: [Node], ranks: [Int]) -> Bool {
-  var positions = List.filled_by(chain.size, position => position)
-  positions.sort_by_int(position => ranks[chain[position]])
+fn Grounds.do_own_nodes_fit(self, chain: [Node], positions: [Int], ranks: [Int]) -> Bool {
+  claim if result { outvoting.goes_forward(@poll, ranks, chain, positions) }
+
   for i in 1..positions.size {
     (before, after) = (chain[positions[i - 1]], chain[positions[i]])
     if ranks[before] >= ranks[after] { return false }

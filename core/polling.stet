@@ -2,7 +2,7 @@
 
 import ./chains { Chain, Node, Place, Step, are_places, places_by_node }
 import ./rules { puts_before }
-import ./ways { are_chains }
+import ./ways { are_chains, is_stated }
 
 // Describes a precedence's voters. They're equally trusted, so the lower chain is the earlier list.
 pub data Strength { trust: Int, votes: Int, first_voter: Size }
@@ -30,7 +30,7 @@ pub fn Poll.new(chains: [Chain], take trusts: List<Int>, node_count: Size) -> Po
   Poll { places: places_by_node(chains, node_count), trusts, chains: proof_only(chains) }
 }
 
-pub fn Poll.is_shared(self, node: Node) -> Bool { @places[node].size > 1 }
+pub fn Poll.is_shared(self, node: Node) -> Bool { @places.get(node) is some(own) and own.size > 1 }
 
 pub spec fn is_by_trust(chains: [Chain], trusts: [Int]) -> Bool {
   trusts.size == chains.size and every j in 0..trusts.size {
@@ -42,6 +42,7 @@ pub spec fn Poll.is_sound(self) -> Bool {
   opaque
 
   is_by_trust(@chains, @trusts)
+    and are_chains(@chains, @places.size)
     and every node, own in @places { are_places(own, node, @chains, @chains.size) }
 }
 
@@ -53,6 +54,45 @@ pub spec fn Poll.has_strength(self, before: Node, after: Node, strength: Strengt
   voters.first() == strength.first_voter
     and voters.size == strength.votes
     and @trusts.get(strength.first_voter) == strength.trust
+}
+
+// The strength of a precedence that only this chain states.
+pub spec fn Poll.lone_strength(self, chain: Size) -> Strength {
+  Strength { trust: @trusts.get(chain) else 0, votes: 1, first_voter: chain }
+}
+
+// None of a chain's precedences is weaker than those of a node that's only in that chain.
+pub proof fn own_nodes_are_weakest(poll: Poll, step: Step) {
+  spec lone = poll.lone_strength(step.chain)
+
+  require poll.is_sound(), is_stated(poll.chains, step), poll.chains.size <= 1 << 48
+
+  claim any own: Strength { poll.has_strength(step.before, step.after, own) }
+  claim every own: Strength {
+    if poll.has_strength(step.before, step.after, own) { own.is_at_least(lone) }
+  }
+
+  claim if not (poll.is_shared(step.before) and poll.is_shared(step.after)) {
+    poll.has_strength(step.before, step.after, lone)
+  }
+
+  spec voters = rules.voters(poll.chains, poll.trusts, step.before, step.after)
+  if poll.chains.find_where(chain => puts_before(chain, step.before, step.after)) is some(first) {
+    prove rules.is_voter(poll.chains, poll.trusts, first, step.before, step.after)
+    prove voters.first() == first
+    prove poll.has_strength(step.before, step.after, Strength {
+      trust: poll.trusts[first],
+      votes: voters.size,
+      first_voter: first,
+    })
+  }
+
+  if not (poll.is_shared(step.before) and poll.is_shared(step.after)) {
+    spec node = if poll.is_shared(step.before) { step.after } else { step.before }
+    prove are_places(poll.places[node], node, poll.chains, poll.chains.size)
+    prove every chain, nodes in poll.chains { chain == step.chain or not nodes.has(node) }
+    rules.voters_are_unique(poll.chains, poll.trusts, [step.chain], step.before, step.after)
+  }
 }
 
 // Returns none if no chain states the precedence.
