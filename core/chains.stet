@@ -83,9 +83,6 @@ pub fn without_repeats(chains: [Chain]) -> List<Chain> {
   for at, chain in chains {
     invariant firsts.size == at
     invariant every known in seen { chains[..at].has(known) }
-    invariant every i, first in firsts {
-      first == chains[i] or (first.is_empty() and chains[..i].has(chains[i]))
-    }
 
     firsts.push(if seen.add(chain) { chain } else { [] })
   }

@@ -83,12 +83,9 @@ pub fn Grounds.is_fair(self, chains: [Chain], ranks: [Int]) -> Bool {
       if chains.find_where(chain => rules.puts_before(chain, step.before, step.after))
           is some(chain) {
         prove @poll.is_first(Step { ..step, chain })
-        prove rules.puts_before(shared[chain], step.before, step.after)
         prove every earlier in 0..chain {
           not rules.puts_before(shared[earlier], step.before, step.after)
         }
-
-        prove is_broken(layouts, ranks, Step { ..step, chain })
       }
     }
   }

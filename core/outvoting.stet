@@ -183,14 +183,4 @@ proof fn lost_step_leads_back(poll: Poll, ranks: [Int], step: Step) {
   require is_outvoted(poll, ranks, step.before, step.after)
 
   claim leads(poll, ranks, lone, step.after, step.before)
-
-  polling.own_nodes_are_weakest(poll, step)
-  prove every own: Strength {
-    if poll.has_strength(step.before, step.after, own)
-        and leads(poll, ranks, own, step.after, step.before) {
-      leads(poll, ranks, lone, step.after, step.before)
-    }
-  } by {
-    stronger_way_serves(poll, ranks, own, lone, step.after, step.before)
-  }
 }

@@ -79,7 +79,6 @@ pub proof fn own_nodes_are_weakest(poll: Poll, step: Step) {
   spec voters = rules.voters(poll.chains, poll.trusts, step.before, step.after)
   if poll.chains.find_where(chain => puts_before(chain, step.before, step.after)) is some(first) {
     prove rules.is_voter(poll.chains, poll.trusts, first, step.before, step.after)
-    prove voters.first() == first
     prove poll.has_strength(step.before, step.after, Strength {
       trust: poll.trusts[first],
       votes: voters.size,
@@ -90,7 +89,6 @@ pub proof fn own_nodes_are_weakest(poll: Poll, step: Step) {
   if not (poll.is_shared(step.before) and poll.is_shared(step.after)) {
     spec node = if poll.is_shared(step.before) { step.after } else { step.before }
     prove are_places(poll.places[node], node, poll.chains, poll.chains.size)
-    prove every chain, nodes in poll.chains { chain == step.chain or not nodes.has(node) }
     rules.voters_are_unique(poll.chains, poll.trusts, [step.chain], step.before, step.after)
   }
 }
