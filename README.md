@@ -74,7 +74,7 @@ A `Precedence { list, before, after }` says that a list, numbered from 0, has on
 ## Sending keys to the back
 Each merge takes an optional `back`, a list of keys (not items). They go to the back in the order in which they're named, and the other keys keep their order. A key that no list has is ignored, and so is a repeat. The names aren't a list and don't vote, and a ruling's reports describe the order that it returns.
 
-The lists still come first, so there are two exceptions. Neither is an error, or is reported.
+The lists come before the names, so there are two exceptions. Neither is an error, or is reported.
 - **A named key doesn't pass a key that a list has after it,** unless that precedence is overruled for a circle. It goes as far back as it can, so with `id notes total`, naming only notes leaves it before total. Name both, in that order, to send both.
 - **An unnamed item that's in only one list keeps a neighbor,** unless that's a named key that's in only one list too. Either will do, so with `id notes total` and `id price total`, naming notes gives `id price notes total`. It goes along with a named key that several lists have only if it would otherwise have no neighbor: with `memo notes`, `notes` and `id price`, naming notes gives `id price memo notes`.
 
@@ -103,13 +103,18 @@ A vote can cost much more. These times are for `merge_by_vote` on forty sheets:
 | 15,000 | agree, or each swap ten adjacent columns | 0.1 to 0.4 s |
 | 15,000 | agree, but one has a column moved right across | 0.2 s |
 | 15,000 | the same, but the move makes a tangle of all the columns | 50 s, and 1.2 GB |
+| 15,000 | have half or nearly all of those to themselves, and 13 have a column moved right across | 0.5 s |
+| 15,000 | come in two layouts, one with 1,000 columns moved right across | 15 s, however many have each |
+| 15,000 | the same in 19 sheets, but each sheet lacks a different column | 3 minutes |
 | 15,000 | agree, but one is shuffled or backward | 30 to 45 s |
 | 500 | are shuffled | 0.3 to 0.7 s |
 | 500 | are shuffled, and drawn from thousands of columns | 1 to 5 s |
 | 2,000 | are shuffled | 6 s |
 | 5,000 | are shuffled | 50 s, and 0.3 GB |
 
-It counts the votes on each pair that it overrules, and on every pair in a *tangle*: a set of columns that still form circles once each precedence whose exact opposite is stronger has been dropped. A tangle's time and memory grow at least with the square of its size, so expect ten minutes and a few GB for shuffled sheets of 15,000, and merge those by trust. A moved column makes a tangle if it wins against some of the columns that it passed and loses to others. That happens if the odd sheet is the most trusted but lacks some of those columns, and it can if the sheets overlap so little that some pairs have only a voter or two. Tens of thousands of lists that contradict one another may be slow in a vote too.
+A sheet's *layout* is the columns that it shares with any other, in its order. Sheets with the same layout cost little more than one, and a sheet's own columns cost about what they do by trust. So 500 sheets of 500 columns take 0.6 s if 200 have their halves swapped. But layouts that differ at all are each paid for in full.
+
+For each layout, a vote counts the votes on each pair that it overrules, and on every pair in a *tangle*: a set of columns that still form circles once each precedence whose exact opposite is stronger has been dropped. A tangle's time and memory grow at least with the square of its size, so expect ten minutes and a few GB for shuffled sheets of 15,000, and merge those by trust. A moved column makes a tangle if it wins against some of the columns that it passed and loses to others. That happens if the odd sheet is the most trusted but lacks some of those columns, and it can if the sheets overlap so little that some pairs have only a voter or two. Tens of thousands of lists that contradict one another may be slow in a vote too.
 
 Each call of `explain` or `voters` may read all the lists, and full sheets can lose a million precedences. So at that size, explain only those that you show.
 
@@ -148,4 +153,4 @@ A list *outranks* another if it's more trusted, or equally trusted and earlier. 
 - Among equally few displaced keys, a list keeps its earliest ones, and they're reported by trust, then by list, then in the list's order.
 - The report of what's overruled starts with the most trusted list, a loss to the exact opposite is explained in two steps, and `merge`'s circle has at most one step from each list.
 
-The tests also run the example and the demo above, and compare what they print with this page. Others release a program that has six kinds of key, and time merges in which many items compete for places.
+The tests also run the example and the demo above, and compare what they print with this page. Others release a program that has six kinds of key, time merges in which many items compete for places, and time votes with repeated layouts and with columns of a sheet's own.

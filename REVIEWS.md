@@ -1,4 +1,5 @@
 # Reviews
+The seven bugs below have since been fixed. The points for the owner still describe how the package behaves.
 
 ## 2027-01-08, at 6165eb6
 I called the package from a separate, optimized program. It ran the ticket's seven cases, and 400,000 random small ones, with and without names, including ties, repeated keys, empty lists and the extreme trusts. An independent model judged the items, losses, explanations, voters and displaced keys. None was wrong, and nothing panicked. I also searched the smaller cases for better places for the named keys, and timed about thirty shapes of large input. That found four bugs.
