@@ -84,7 +84,7 @@ A named key that's in only one list may leave its neighbor, even one that then h
 Before any keys are sent to the back:
 - In a vote, the stronger of two precedences has the more trusted voters, or else more voters, or else the earlier first voter. A precedence is overruled only for a circle of accepted ones that are each at least as strong. So a majority can lose, but only to others that are no weaker.
 - Where strength leaves a choice, a shared column or a row of them stays between its neighbors, and loses its precedence with the column that moved. So `total id street city` three times and `id name street apt city total` twice give `total id name street apt city`.
-- If it can't stay between both, as when the column that moved is one of them, it stays with **the neighbor before it**. That rule doesn't ask which of the two moved, so the column can be carried along: `id city total` three times and `total row id city` twice give `id city total row`, with row displaced too.
+- If it could keep either neighbor but not both, as when one of them is the column that moved, it stays with **the neighbor before it**. That rule doesn't ask which of the two moved, so the column can be carried along: `id city total` three times and `total row id city` twice give `id city total row`, with row displaced too.
 - An item that's in only one list goes directly after its neighbor there, or directly before its other neighbor if that place is taken. Several such items in a row stay together.
 - A shared item is followed by the one that follows it in the most lists, among those that can come next. Other ties go to the earlier or more trusted list.
 - A contradiction can limit those last two rules. NOTES.md has the details.
