@@ -1,38 +1,13 @@
 // Sending named keys to the back.
 
-import weave { Precedence, Ruling, Source }
-
-fn split(lines: [Str]) -> List<List<Text>> {
-  lines.map(line => line.words().map(word => copy word))
-}
-
-// An item's key is its lower case.
-fn merged(lines: [Str], back: [Text]) -> Text {
-  weave.merge(split(lines), item => item.lower_ascii(), back).join(" ")
-}
-
-// Returns the ruling by trust, and then the one by vote.
-fn rulings(lines: [Str], back: [Text]) -> List<Ruling<Text, Text>> {
-  sources = split(lines).map(items => Source { items })
-  [
-    weave.merge_by_trust(sources, item => item.lower_ascii(), back),
-    weave.merge_by_vote(sources, item => item.lower_ascii(), back),
-  ]
-}
+import weave { Precedence, Ruling }
+import ./calls { by_trust, by_vote, rulings }
+import ./words { expect_order, sheets, split }
 
 fn losses(ruling: Ruling<Text, Text>) -> List<Text> { ruling.overruled().map(lost => "{lost}") }
 
 fn displaced(ruling: Ruling<Text, Text>) -> List<Text> {
   ruling.displaced().map(each => "{each.list} {each.key}")
-}
-
-// All three merges have to give this order, with nothing overruled or displaced.
-fn expect_order(lines: [Str], back: [Text], order: Str) {
-  expect merged(lines, back) == order
-  for ruling in rulings(lines, back) {
-    expect ruling.order.join(" ") == order
-    expect losses(ruling).is_empty() and displaced(ruling).is_empty()
-  }
 }
 
 test "a named key goes to the back" {
@@ -46,7 +21,8 @@ const pairs: List<Str> = ["id notes", "id notes", "id total", "id total", "id ci
 test "named keys go in the order in which they were named, and the names don't vote" {
   expect_order(pairs, ["total", "notes"], "id city total notes")
   expect_order(pairs, ["notes", "total"], "id city notes total")
-  for ruling in rulings(pairs, ["total", "notes"]) + rulings(pairs, ["notes", "total"]) {
+  for ruling in rulings(sheets(pairs), ["total", "notes"])
+      + rulings(sheets(pairs), ["notes", "total"]) {
     expect ruling.voters("city", "notes").is_empty()
   }
 }
@@ -70,16 +46,21 @@ test "a named key that's in only one list leaves its neighbor" {
 
 test "a contradiction among other keys is refused or settled as ever" {
   lines = ["id a b notes", "id b a notes", "id b a", "id price", "id price"]
-  message = merged(lines, ["notes"]) catch contradiction { "{contradiction}" }
+  message = weave.merge(split(lines), key => key, ["notes"]).join(" ") catch contradiction {
+    "{contradiction}"
+  }
+
   expect message == "list 0 has a before b, but list 1 has b before a"
 
-  [by_trust, by_vote] = rulings(lines, ["notes"]) else panic("there are two")
-  expect by_trust.order.join(" ") == "id a b price notes"
-  expect losses(by_trust) == ["list 1 has b before a", "list 2 has b before a"]
-  expect displaced(by_trust) == ["1 a", "2 a"]
-  expect by_vote.order.join(" ") == "id b a price notes"
-  expect losses(by_vote) == ["list 0 has a before b"]
-  expect displaced(by_vote) == ["0 b"]
+  trusted = by_trust(sheets(lines), ["notes"])
+  expect trusted.order.join(" ") == "id a b price notes"
+  expect losses(trusted) == ["list 1 has b before a", "list 2 has b before a"]
+  expect displaced(trusted) == ["1 a", "2 a"]
+
+  voted = by_vote(sheets(lines), ["notes"])
+  expect voted.order.join(" ") == "id b a price notes"
+  expect losses(voted) == ["list 0 has a before b"]
+  expect displaced(voted) == ["0 b"]
 }
 
 test "a named key stops before a key that a list has after it" {
@@ -95,12 +76,12 @@ test "named keys keep the order that a list gives them" {
 }
 
 test "a precedence that's overruled holds no key back, but names don't overrule one" {
-  for ruling in rulings(["id notes", "notes id", "id price", "id price"], ["notes"]) {
+  for ruling in rulings(sheets(["id notes", "notes id", "id price", "id price"]), ["notes"]) {
     expect ruling.order.join(" ") == "id price notes"
     expect losses(ruling) == ["list 1 has notes before id"]
   }
 
-  for ruling in rulings(["notes id", "id notes"], ["notes"]) {
+  for ruling in rulings(sheets(["notes id", "id notes"]), ["notes"]) {
     expect ruling.order.join(" ") == "notes id"
     expect losses(ruling) == ["list 1 has id before notes"]
   }
@@ -135,11 +116,11 @@ test "naming a key that can't move doesn't send an item along that has another n
 }
 
 test "an item that's in only one list may change sides in a contradiction, and reports follow" {
-  for ruling in rulings(["a b c z", "z x a b c"], []) {
+  for ruling in rulings(sheets(["a b c z", "z x a b c"]), []) {
     expect ruling.order.join(" ") == "x a b c z"
   }
 
-  for ruling in rulings(["a b c z", "z x a b c"], ["x"]) {
+  for ruling in rulings(sheets(["a b c z", "z x a b c"]), ["x"]) {
     expect ruling.order.join(" ") == "a b c z x"
     expect ruling.overruled().map(lost => "{lost.before}{lost.after}").sorted()
       == ["xa", "xb", "xc", "za", "zb", "zc"]
@@ -149,8 +130,8 @@ test "an item that's in only one list may change sides in a contradiction, and r
   }
 
   lines = ["id notes total", "id total y notes"]
-  for ruling in rulings(lines, []) { expect ruling.order.join(" ") == "id notes total y" }
-  for ruling in rulings(lines, ["notes", "total"]) {
+  for ruling in rulings(sheets(lines), []) { expect ruling.order.join(" ") == "id notes total y" }
+  for ruling in rulings(sheets(lines), ["notes", "total"]) {
     expect ruling.order.join(" ") == "id y notes total"
   }
 }
@@ -159,7 +140,7 @@ test "an item that's in only one list may change sides in a contradiction, and r
 test "a shared key doesn't change sides" {
   lines: List<Str> = ["a b z", "z x a b", "z x a b"]
   for given in [lines, lines + ["x q", "q a"]] {
-    order = rulings(given, ["x"])[0].order
+    order = by_trust(sheets(given), ["x"]).order
     expect order.filter(key => key != "q").join(" ") == "x a b z"
   }
 }

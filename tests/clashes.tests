@@ -1,7 +1,8 @@
 // Named keys go right to the back, except where that would break a rule that must always hold.
 
 import random
-import weave { Source }
+import weave
+import ./calls { by_trust, by_vote, sources_of }
 import ./model { Small }
 
 // The lists repeat no key, and the most trusted comes first. `plain` is their order with no names.
@@ -125,18 +126,15 @@ fn Case.expect_right(self, order: [Int], is_fair: fn([Int]) -> Bool) {
 }
 
 fn expect_right_orders(given: [List<Int>], trusts: [Int], back: [Int]) {
-  sources = List.filled_by(given.size, i => Source { items: given[i], trust: trusts[i] })
+  sources = sources_of(given, trusts)
   lists = model.ranking(trusts).map(list => model.distinct(given[list]))
 
-  by_trust = Case { lists, back, plain: weave.merge_by_trust(sources, key => key).order }
-  by_trust.expect_right(
-    weave.merge_by_trust(sources, key => key, back).order,
-    order => model.is_fair(order, lists),
-  )
+  trusted = Case { lists, back, plain: by_trust(sources).order }
+  trusted.expect_right(by_trust(sources, back).order, order => model.is_fair(order, lists))
 
-  by_vote = Case { lists, back, plain: weave.merge_by_vote(sources, key => key).order }
-  by_vote.expect_right(
-    weave.merge_by_vote(sources, key => key, back).order,
+  voted = Case { lists, back, plain: by_vote(sources).order }
+  voted.expect_right(
+    by_vote(sources, back).order,
     order => model.is_fair_vote(order, given, trusts),
   )
 
@@ -208,12 +206,10 @@ test "lists whose own keys compete for places, with a few names" {
 
 test "naming only keys that no list has changes nothing" (seed: u64, moves: Small) {
   lists = model.sampled_lists(seed, 6, 16, moves)
-  sources = lists.map(items => Source { items })
+  sources = sources_of(lists)
   back: List<Int> = [16, -1, 16]
-  expect weave.merge_by_trust(sources, key => key, back).order
-    == weave.merge_by_trust(sources, key => key).order
-  expect weave.merge_by_vote(sources, key => key, back).order
-    == weave.merge_by_vote(sources, key => key).order
+  expect by_trust(sources, back).order == by_trust(sources).order
+  expect by_vote(sources, back).order == by_vote(sources).order
 
   agreeing = model.sampled_lists(seed, 6, 16, 0)
   expect weave.merge(agreeing, key => key, back) == weave.merge(agreeing, key => key)

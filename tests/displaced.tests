@@ -1,5 +1,6 @@
-import weave { Displaced, Source }
-import ./letters { displaced, ruling, sources_of, word }
+import weave { Displaced }
+import ./calls { by_trust, rulings, sources_of }
+import ./letters { displaced, lists_of, ruling, word }
 import ./model { Small }
 
 expect displaced(ruling([])) == ""
@@ -16,11 +17,8 @@ test "a list keeps its earlier keys if it can, and a repeat is never displaced" 
 }
 
 test "displaced keys are reported by trust, then by list, then in the list's order" {
-  sources = sources_of(["deabc", "abcde", "baced", "edcba", ""], [0, 2, 1])
-  for outcome in [
-    weave.merge_by_trust(sources, key => key),
-    weave.merge_by_vote(sources, key => key),
-  ] {
+  sources = sources_of(lists_of(["deabc", "abcde", "baced", "edcba", ""]), [0, 2, 1])
+  for outcome in rulings(sources) {
     expect word(outcome.order) == "abcde"
     expect displaced(outcome) == "2a 2d 0d 0e 3d 3c 3b 3a"
   }
@@ -29,8 +27,7 @@ test "displaced keys are reported by trust, then by list, then in the list's ord
 test "every list of six keys has the model's displaced keys" {
   order = List.filled_by(6, key => key)
   for items in model.all_lists(6) {
-    report =
-      weave.merge_by_trust([Source { items: order }, Source { items }], key => key).displaced()
+    report = by_trust(sources_of([order, items])).displaced()
     expect report == model.displaced(order, items).map(key => Displaced { list: 1, key })
   }
 }
@@ -38,8 +35,7 @@ test "every list of six keys has the model's displaced keys" {
 test "any lists have the model's displaced keys" (given: List<(List<Small>, Small)>) {
   lists = model.widened(given.map(source => source.0))
   trusts = given.map(source => source.1 / 3)
-  sources = List.filled_by(lists.size, i => Source { items: lists[i], trust: trusts[i] })
-  outcome = weave.merge_by_trust(sources, key => key)
+  outcome = by_trust(sources_of(lists, trusts))
   expected = model.ranking(trusts).flat_map(list => {
     model.displaced(outcome.order, lists[list]).map(key => (list, key))
   })

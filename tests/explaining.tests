@@ -1,4 +1,5 @@
-import weave { Precedence, Source }
+import weave { Precedence }
+import ./calls { by_trust, sources_of }
 import ./letters { merged, ruling, spelled }
 
 fn reason(lists: [Str], list: Size, before: Char, after: Char) -> Text? {
@@ -37,9 +38,6 @@ data Cell { sheet: Int, name: Text }
 
 test "a key can be a record" {
   (a, b) = (Cell { sheet: 1, name: "a" }, Cell { sheet: 1, name: "b" })
-  outcome = weave.merge_by_trust(
-    [Source<Cell> { items: [a, b] }, Source<Cell> { items: [b, a] }],
-    cell => cell,
-  )
+  outcome = by_trust(sources_of<Cell>([[a, b], [b, a]]))
   expect outcome.overruled().list() == [Precedence { list: 1, before: b, after: a }]
 }

@@ -1,6 +1,7 @@
 // Which of the items that have a key is the one that stands for it.
 
-import weave { Source }
+import weave
+import ./calls { sources_of }
 import ./model { Small }
 
 // It says where it came from, so no two are equal.
@@ -35,7 +36,7 @@ test "a ruling keeps the first item of the most trusted list with each key" (
 ) {
   lists = tagged(model.widened(given.map(source => source.0)))
   trusts = given.map(source => source.1 / 2 - 1)
-  sources = List.filled_by(lists.size, i => Source { items: lists[i], trust: trusts[i] })
+  sources = sources_of(lists, trusts)
   ranked = model.ranking(trusts).map(list => lists[list])
   expect_first_items(weave.merge_by_trust(sources, item => item.key).order, ranked)
   expect_first_items(weave.merge_by_vote(sources, item => item.key).order, ranked)
@@ -51,7 +52,7 @@ test "naming keys doesn't change which item stands for one" (
   expect_first_items(weave.merge(agreeing, item => item.key, back), agreeing)
 
   lists = tagged(model.sampled_lists(seed, 6, 8, moves))
-  sources = lists.map(items => Source { items })
+  sources = sources_of(lists)
   expect_first_items(weave.merge_by_trust(sources, item => item.key, back).order, lists)
   expect_first_items(weave.merge_by_vote(sources, item => item.key, back).order, lists)
 }

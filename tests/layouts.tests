@@ -2,21 +2,17 @@
 
 import random
 import weave { Ruling, Source }
+import ./calls { by_vote, sources_of }
 import ./model
-
-fn sheets(line: Str, count: Size = 1, trust: Int = 0) -> List<Source<Text>> {
-  List.filled(count, Source { items: line.words().map(word => copy word), trust })
-}
-
-fn vote(sources: [Source<Text>]) -> Ruling<Text, Text> { weave.merge_by_vote(sources, key => key) }
+import ./words { copies, sheets }
 
 fn displaced(ruling: Ruling<Text, Text>) -> List<Text> {
   ruling.displaced().map(each => "{each.list} {each.key}")
 }
 
 test "columns that the winning sheets lack stay between their neighbors" {
-  sources = sheets("total id street city", 3) + sheets("id name street apt city total", 2)
-  ruling = vote(sources)
+  sources = copies("total id street city", 3) + copies("id name street apt city total", 2)
+  ruling = by_vote(sources)
   expect ruling.order.join(" ") == "total id name street apt city"
   expect displaced(ruling) == ["3 total", "4 total"]
   for list in [3, 4] {
@@ -25,17 +21,13 @@ test "columns that the winning sheets lack stay between their neighbors" {
     expect losses.all(lost => lost.after == "total")
   }
 
-  backward = vote(sources.map(source => Source { items: source.items.reversed() }))
+  backward = by_vote(sources_of(sources.map(source => source.items.reversed())))
   expect backward.order.join(" ") == "city apt street name id total"
 }
 
 test "a list that agrees doesn't tear a column from its neighbors" {
-  ruling = vote(
-    sheets("total id street city", trust: 2)
-      + sheets("id name street apt city total", trust: 1)
-      + sheets("street apt")
-  )
-
+  lines = ["total id street city", "id name street apt city total", "street apt"]
+  ruling = by_vote(sheets(lines, [2, 1]))
   expect ruling.order.join(" ") == "total id name street apt city"
   expect displaced(ruling) == ["1 total"]
 }
@@ -43,30 +35,30 @@ test "a list that agrees doesn't tear a column from its neighbors" {
 test "only total is displaced when the winning sheets lack every tenth column" {
   all = List.filled_by(500, i => "c{i}")
   most = all.filter(column => not column.ends_with("5"))
-  ruling = vote(sheets("total {most.join(" ")}", 21) + sheets("{all.join(" ")} total", 19))
+  ruling = by_vote(copies("total {most.join(" ")}", 21) + copies("{all.join(" ")} total", 19))
   expect ruling.order.join(" ") == "total {all.join(" ")}"
   expect displaced(ruling) == List.filled_by(19, i => "{21 + i} total")
 }
 
 test "a column stays in place when only the first of its sheets has others around it" {
-  ruling = vote(
-    sheets("total id name street city", 3)
-      + sheets("id name apt street city total")
-      + sheets("id apt city total")
+  ruling = by_vote(
+    copies("total id name street city", 3)
+      + sheets(["id name apt street city total", "id apt city total"])
   )
 
   expect ruling.order.join(" ") == "total id name apt street city"
 }
 
 test "a row whose neighbor is the column that moved stays with the neighbor before it" {
-  moved_up = vote(sheets("total id city", 3) + sheets("id city zip fax total", 2))
+  moved_up = by_vote(copies("total id city", 3) + copies("id city zip fax total", 2))
   expect moved_up.order.join(" ") == "total id city zip fax"
-  moved_down = vote(sheets("id city total", 3) + sheets("total row key id city", 2))
+  moved_down = by_vote(copies("id city total", 3) + copies("total row key id city", 2))
   expect moved_down.order.join(" ") == "id city total row key"
 }
 
 test "a column whose neighbors changed places doesn't go along with total" {
-  ruling = vote(sheets("total id street city zip", 3) + sheets("id city apt street zip total", 2))
+  ruling =
+    by_vote(copies("total id street city zip", 3) + copies("id city apt street zip total", 2))
   expect ruling.order.join(" ") == "total id street city apt zip"
 }
 
@@ -111,7 +103,7 @@ test "a row of shared columns stays between neighbors that both layouts have" {
     layouts = [layout(common_count, 200, edit rng), layout(common_count, 300, edit rng)]
     sources = sheets_of(layouts, edit rng)
     lists = sources.map(source => source.items)
-    order = weave.merge_by_vote(sources, key => key).order
+    order = by_vote(sources).order
     for keys in layouts {
       for common in 1..common_count {
         start = keys.find(common - 1) else panic("both layouts have it")

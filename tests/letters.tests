@@ -1,30 +1,22 @@
 // Lets an example write each list as a word, with a letter for each item.
 
-import weave { Precedence, Ruling, Source }
+import weave { Precedence, Ruling }
+import ./calls { by_trust, sources_of }
 
 pub fn word(letters: [Char]) -> Text { letters.map(letter => "{letter}").join("") }
 
-pub fn merged(lists: [Str]) -> Text {
-  word(weave.merge(lists.map(list => list.char_list()), letter => letter))
-}
+pub fn lists_of(words: [Str]) -> List<List<Char>> { words.map(each => each.char_list()) }
 
-// Lists beyond the end of `trusts` have a trust of 0.
-pub fn sources_of(lists: [Str], trusts: [Int] = []) -> List<Source<Char>> {
-  List.filled_by(lists.size, i => Source {
-    items: lists[i].char_list(),
-    trust: trusts.get(i) else 0,
-  })
-}
+pub fn merged(lists: [Str]) -> Text { word(weave.merge(lists_of(lists), letter => letter)) }
 
 // The most trusted list comes first.
 pub fn ruling(lists: [Str]) -> Ruling<Char, Char> {
-  sources = List.filled_by(lists.size, i => Source { items: lists[i].char_list(), trust: -i })
-  weave.merge_by_trust(sources, letter => letter)
+  by_trust(sources_of(lists_of(lists), List.filled_by(lists.size, i => -i)))
 }
 
 // A letter's key is its lower case.
 pub fn vote(lists: [Str], trusts: [Int] = []) -> Ruling<Char, Char> {
-  weave.merge_by_vote(sources_of(lists, trusts), letter => letter.lower_ascii())
+  weave.merge_by_vote(sources_of(lists_of(lists), trusts), letter => letter.lower_ascii())
 }
 
 pub fn settled(lists: [Str]) -> Text { word(ruling(lists).order) }

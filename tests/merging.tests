@@ -1,4 +1,5 @@
 import weave { Contradiction, Precedence }
+import ./calls { sources_of }
 import ./letters { merged }
 import ./model { Small }
 
@@ -84,6 +85,6 @@ test "lists that mostly agree get an order or a real circle" (seed: u64, moves: 
 test "items can be borrowed" {
   headers = ["id name city", "id phone city"].map(line => line.words().list())
   expect weave.merge(headers, word => copy word) == ["id", "name", "phone", "city"]
-  ruling = weave.merge_by_trust(headers.map(items => weave.Source { items }), word => copy word)
+  ruling = weave.merge_by_trust(sources_of(headers), word => copy word)
   expect ruling.order == ["id", "name", "phone", "city"]
 }

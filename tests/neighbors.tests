@@ -1,4 +1,5 @@
-import weave { Source }
+import weave
+import ./calls { by_vote, rulings, sources_of }
 import ./letters { merged }
 import ./model { Small, are_side_by_side }
 
@@ -116,19 +117,16 @@ test "of the followers that could come next, the most usual one does" {
   expect upsets >= 30
 }
 
-fn both_orders(sources: [Source<Int>]) -> List<List<Int>> {
-  [weave.merge_by_trust(sources, key => key).order, weave.merge_by_vote(sources, key => key).order]
-}
-
 test "after a ruling, followers are counted in the lists as it rearranged them" (
   seed: u64,
   moves: Small,
-  trusts: [Small; 16],
+  given_trusts: [Small; 16],
 ) {
   lists = model.short_lists(seed, moves)
-  sources = List.filled_by(lists.size, i => Source { items: lists[i], trust: trusts[i] })
-  ranking = model.ranking(trusts.map(trust => Int(trust)))
-  for order in both_orders(sources) {
+  trusts = given_trusts.map(trust => Int(trust))
+  ranking = model.ranking(trusts)
+  for ruling in rulings(sources_of(lists, trusts)) {
+    order = ruling.order
     _ = expect_usual_followers(order, ranking.map(i => order.filter(key => lists[i].has(key))))
   }
 }
@@ -136,14 +134,15 @@ test "after a ruling, followers are counted in the lists as it rearranged them" 
 test "a list that shares no key is kept in one piece" (seed: u64, moves: Small, at: Small) {
   var lists = model.sampled_lists(seed, 6, 12, moves)
   lists.insert(at, [102, 100, 101])
-  for order in both_orders(lists.map(items => Source { items })) {
+  for ruling in rulings(sources_of(lists)) {
+    order = ruling.order
     expect are_side_by_side(order, 102, 100) and are_side_by_side(order, 100, 101)
   }
 }
 
 test "a vote never parts items that always come as a pair" (seed: u64, moves: Small) {
   lists = model.sampled_lists(seed, 5, 20, 3 * moves)
-  sources = lists.map(list => Source { items: list.flat_map(key => with_twin(key)) })
-  order = weave.merge_by_vote(sources, key => key).order
+  sources = sources_of(lists.map(list => list.flat_map(key => with_twin(key))))
+  order = by_vote(sources).order
   for key in 0..20 by 3 { expect are_side_by_side(order, key, key + 100) }
 }

@@ -1,20 +1,12 @@
 // Where a *stray*, an item that's in only one list, goes when the lists contradict one another.
 
 import random
-import weave { Source }
+import ./calls { by_trust, by_vote, rulings, sources_of }
 import ./letters { settled }
 import ./model { Small, are_side_by_side, is_beside_neighbor }
 
 // Strays are numbered from here.
 const stray = 100
-
-fn ruled(lists: [List<Int>]) -> List<Int> {
-  weave.merge_by_trust(lists.map(items => Source { items }), key => key).order
-}
-
-fn voted(lists: [List<Int>]) -> List<Int> {
-  weave.merge_by_vote(lists.map(items => Source { items }), key => key).order
-}
 
 // Adds a list for each key, so that none of them is a stray.
 fn all_shared(lists: [List<Int>]) -> List<List<Int>> {
@@ -50,7 +42,7 @@ test "a stray in three lists of four keys is beside a neighbor if that's fair" {
         for at in 0..=third.size {
           given = all_shared([first, second, third])
           with_stray = given[..2] + [third[..at] + [stray] + third[at..]] + given[3..]
-          expect_best_place(ruled(with_stray), with_stray, stray)
+          expect_best_place(by_trust(sources_of(with_stray)).order, with_stray, stray)
         }
       }
     }
@@ -79,7 +71,7 @@ test "each of many strays is beside a neighbor, if that's fair and there's room"
   moves: Small,
 ) {
   lists = lists_with_strays(seed, 2 * moves, 1)
-  order = ruled(lists)
+  order = by_trust(sources_of(lists)).order
   for key in order.filter(key => key >= stray) { expect_best_place(order, lists, key) }
 }
 
@@ -122,7 +114,7 @@ test "no fair way to place the strays has more of them beside a neighbor" {
   strays = List.filled_by(4, i => stray + i)
   for seed in 0..1000 {
     lists = crowded_lists(u64(seed), strays)
-    order = ruled(lists)
+    order = by_trust(sources_of(lists)).order
     expect model.count_beside_neighbors(order, lists)
       == most_beside_neighbors(order.filter(key => key < stray), strays, lists, model.is_fair)
   }
@@ -133,7 +125,7 @@ test "in a vote too, no fair way to place the strays has more of them beside a n
   strays = List.filled_by(4, i => stray + i)
   for seed in 0..1000 {
     lists = crowded_lists(u64(seed), strays)
-    order = voted(lists)
+    order = by_vote(sources_of(lists)).order
     most = most_beside_neighbors(
       order.filter(key => key < stray),
       strays,
@@ -147,7 +139,8 @@ test "in a vote too, no fair way to place the strays has more of them beside a n
 
 test "a row of strays is never parted" (seed: u64, moves: Small) {
   lists = lists_with_strays(seed, 2 * moves, 2)
-  for order in [ruled(lists), voted(lists)] {
+  for ruling in rulings(sources_of(lists)) {
+    order = ruling.order
     for key in order.filter(key => key >= stray and key % 2 == 0) {
       expect are_side_by_side(order, key + 1, key)
     }
@@ -168,7 +161,8 @@ test "a stray whose neighbors are parted stays with the one that moved less" {
       }
 
       has_next_moved_less = (next - at).abs() < (previous - (at - 1)).abs()
-      expect ruled(lists) == if has_next_moved_less { before_next } else { after_previous }
+      order = by_trust(sources_of(lists)).order
+      expect order == if has_next_moved_less { before_next } else { after_previous }
     }
   }
 }

@@ -1,4 +1,5 @@
 import weave { Precedence, Source }
+import ./calls { by_trust, sources_of }
 import ./letters { overruled, settled }
 import ./model { Small }
 
@@ -9,11 +10,8 @@ expect settled(["ab", "bc", "ca"]) == "abc"
 test "trust decides, and then the order of the lists" {
   forward = Source<Int> { items: [1, 2], trust: Int.min_value() }
   backward = Source<Int> { items: [2, 1], trust: Int.max_value() }
-  expect weave.merge_by_trust([forward, backward], key => key).order == [2, 1]
-  expect weave.merge_by_trust(
-    [Source { ..forward, trust: backward.trust }, backward],
-    key => key,
-  ).order == [1, 2]
+  expect by_trust([forward, backward]).order == [2, 1]
+  expect by_trust([Source { ..forward, trust: backward.trust }, backward]).order == [1, 2]
 }
 
 test "the least trusted list has no say in what the others lose" {
@@ -57,17 +55,13 @@ test "the report has every broken pair, and not only those that were side by sid
 }
 
 test "the report names lists by the caller's numbers, and starts with the most trusted" {
-  sources =
-    [0, 2, 1].map(trust => Source<Int> { items: if trust == 2 { [1, 2] } else { [2, 1] }, trust })
-  expect weave.merge_by_trust(sources, key => key).overruled().map(lost => lost.list) == [2, 0]
+  sources = sources_of<Int>([[2, 1], [1, 2], [2, 1]], [0, 2, 1])
+  expect by_trust(sources).overruled().map(lost => lost.list) == [2, 0]
 }
 
 test "a report too large to hold can still be begun" {
   forward = List.filled_by(50_000, key => key)
-  ruling = weave.merge_by_trust(
-    [Source { items: forward }, Source { items: forward.reversed() }],
-    key => key,
-  )
+  ruling = by_trust(sources_of([forward, forward.reversed()]))
   expect ruling.order == forward
   expect ruling.overruled().first() == Precedence { list: 1, before: 49_999, after: 49_998 }
 }
@@ -75,8 +69,7 @@ test "a report too large to hold can still be begun" {
 // Checks the spec's rule, and that a tie goes to the earlier list. The accepted precedences are the
 // ones that the order respects.
 fn expect_fair_ruling(lists: [List<Int>], trusts: [Int], back: [Int] = []) {
-  sources = List.filled_by(lists.size, i => Source { items: lists[i], trust: trusts[i] })
-  ruling = weave.merge_by_trust(sources, key => key, back)
+  ruling = by_trust(sources_of(lists, trusts), back)
   order = ruling.order
   expect model.has_each_key_once(order, lists)
 
@@ -151,8 +144,7 @@ test "the reports describe the order when keys are named" (
 
 test "equally trusted lists that agree get the order that merge gives" (seed: u64) {
   lists = model.sampled_lists(seed, 6, 24, 0)
-  sources = lists.map(items => Source { items })
-  expect weave.merge_by_trust(sources, key => key).order == weave.merge(lists, key => key)
+  expect by_trust(sources_of(lists)).order == weave.merge(lists, key => key)
 }
 
 // An item that's in only one of the better lists is left out, since it may have to move over for
@@ -160,10 +152,10 @@ test "equally trusted lists that agree get the order that merge gives" (seed: u6
 test "adding less trusted lists never changes what the others lose among their shared keys" {
   for seed in 0..400 {
     lists = model.sampled_lists(u64(seed), 6, 4 + seed % 20, seed % 13)
-    sources = lists.map(items => Source { items })
-    with_all = weave.merge_by_trust(sources, key => key).order
+    sources = sources_of(lists)
+    with_all = by_trust(sources).order
     for count in 2..lists.size {
-      without = weave.merge_by_trust(sources[..count], key => key).order
+      without = by_trust(sources[..count]).order
       for list in lists[..count] {
         shared = list.filter(key => model.is_shared(key, lists[..count]))
         expect model.broken(with_all, shared) == model.broken(without, shared)

@@ -1,6 +1,8 @@
-import weave { Precedence, Ruling, Source }
-import ./letters { displaced, spelled, vote, word }
+import weave { Precedence, Ruling }
+import ./calls { by_trust, by_vote, sources_of }
+import ./letters { displaced, lists_of, spelled, vote, word }
 import ./model { Small }
+import ./words { sheets }
 
 fn losses(ruling: Ruling<Char, Char>) -> Text { spelled(ruling.overruled().list()) }
 
@@ -17,9 +19,9 @@ test "one odd sheet is outvoted by 39" {
   expect ruling.voters('a', 't').map(list => Int(list)) == List.filled_by(39, i => i + 1)
   expect reason(ruling, 0, 't', 'a') == "0ta 1at"
 
-  by_trust = weave.merge_by_trust(letters.sources_of(lists), letter => letter)
-  expect word(by_trust.order) == "tabc"
-  expect displaced(by_trust) == List.filled_by(39, i => "{i + 1}t").join(" ")
+  trusted = by_trust(sources_of(lists_of(lists)))
+  expect word(trusted.order) == "tabc"
+  expect displaced(trusted) == List.filled_by(39, i => "{i + 1}t").join(" ")
 }
 
 test "a list votes once, and the earlier wins a tie" {
@@ -61,14 +63,7 @@ test "of equally strong precedences, the one that gives an item a neighbor is ke
 }
 
 test "lists that agree lose nothing" {
-  ruling = weave.merge_by_vote(
-    [
-      Source<Text> { items: ["id", "name", "email", "city"] },
-      Source<Text> { items: ["id", "name", "street", "city"] },
-    ],
-    name => name,
-  )
-
+  ruling = by_vote(sheets(["id name email city", "id name street city"]))
   expect ruling.order == ["id", "name", "email", "street", "city"]
   expect ruling.overruled().count() == 0 and ruling.displaced().is_empty()
 }
@@ -78,13 +73,9 @@ test "a vote of no lists is empty" {
   expect ruling.order.is_empty() and losses(ruling) == "" and displaced(ruling) == ""
 }
 
-fn sources(lists: [List<Int>], trusts: [Int]) -> List<Source<Int>> {
-  List.filled_by(lists.size, i => Source { items: lists[i], trust: trusts[i] })
-}
-
 // Checks that all that the order breaks is reported, and has a circle that's strong enough.
 fn expect_fair_vote(lists: [List<Int>], trusts: [Int], back: [Int] = []) {
-  ruling = weave.merge_by_vote(sources(lists, trusts), key => key, back)
+  ruling = by_vote(sources_of(lists, trusts), back)
   expect model.has_each_key_once(ruling.order, lists)
 
   reported = ruling.overruled().list()
@@ -143,9 +134,8 @@ test "the reports describe the order when keys are named" (
 
 test "lists that agree get the order that they get by trust" (seed: u64, trusts: [Small; 16]) {
   for lists in [model.sampled_lists(seed, 6, 24, 0), model.short_lists(seed, 0)] {
-    given = sources(lists, trusts.map(trust => trust / 3))
-    expect weave.merge_by_vote(given, key => key).order
-      == weave.merge_by_trust(given, key => key).order
+    given = sources_of(lists, trusts.map(trust => trust / 3))
+    expect by_vote(given).order == by_trust(given).order
   }
 }
 
@@ -155,9 +145,9 @@ test "adding less trusted lists never changes what the others lose among their s
     for added in 1..=4 {
       // The less trusted lists come first, where they'd win a tie.
       given =
-        sources(lists, List.filled_by(6, i => if i < added { -1 } else { i % (1 + seed % 3) }))
-      with_all = weave.merge_by_vote(given, key => key).order
-      without = weave.merge_by_vote(given[added..], key => key).order
+        sources_of(lists, List.filled_by(6, i => if i < added { -1 } else { i % (1 + seed % 3) }))
+      with_all = by_vote(given).order
+      without = by_vote(given[added..]).order
       for list in lists[added..] {
         shared = list.filter(key => model.is_shared(key, lists[added..]))
         expect model.broken(with_all, shared) == model.broken(without, shared)
