@@ -1,14 +1,9 @@
 // Sending named keys to the back.
 
-import weave { Precedence, Ruling }
+import weave { Precedence }
 import ./calls { by_trust, by_vote, rulings }
+import ./reports { displaced, losses }
 import ./words { expect_order, sheets, split }
-
-fn losses(ruling: Ruling<Text, Text>) -> List<Text> { ruling.overruled().map(lost => "{lost}") }
-
-fn displaced(ruling: Ruling<Text, Text>) -> List<Text> {
-  ruling.displaced().map(each => "{each.list} {each.key}")
-}
 
 test "a named key goes to the back" {
   lines = ["id name notes", "id name notes", "id price", "id price qty"]
@@ -21,8 +16,8 @@ const pairs: List<Str> = ["id notes", "id notes", "id total", "id total", "id ci
 test "named keys go in the order in which they were named, and the names don't vote" {
   expect_order(pairs, ["total", "notes"], "id city total notes")
   expect_order(pairs, ["notes", "total"], "id city notes total")
-  for ruling in rulings(sheets(pairs), ["total", "notes"])
-      + rulings(sheets(pairs), ["notes", "total"]) {
+  sources = sheets(pairs)
+  for ruling in rulings(sources, ["total", "notes"]) + rulings(sources, ["notes", "total"]) {
     expect ruling.voters("city", "notes").is_empty()
   }
 }
@@ -54,13 +49,13 @@ test "a contradiction among other keys is refused or settled as ever" {
 
   trusted = by_trust(sheets(lines), ["notes"])
   expect trusted.order.join(" ") == "id a b price notes"
-  expect losses(trusted) == ["list 1 has b before a", "list 2 has b before a"]
-  expect displaced(trusted) == ["1 a", "2 a"]
+  expect losses(trusted) == "1:b<a 2:b<a"
+  expect displaced(trusted) == "1:a 2:a"
 
   voted = by_vote(sheets(lines), ["notes"])
   expect voted.order.join(" ") == "id b a price notes"
-  expect losses(voted) == ["list 0 has a before b"]
-  expect displaced(voted) == ["0 b"]
+  expect losses(voted) == "0:a<b"
+  expect displaced(voted) == "0:b"
 }
 
 test "a named key stops before a key that a list has after it" {
@@ -78,12 +73,12 @@ test "named keys keep the order that a list gives them" {
 test "a precedence that's overruled holds no key back, but names don't overrule one" {
   for ruling in rulings(sheets(["id notes", "notes id", "id price", "id price"]), ["notes"]) {
     expect ruling.order.join(" ") == "id price notes"
-    expect losses(ruling) == ["list 1 has notes before id"]
+    expect losses(ruling) == "1:notes<id"
   }
 
   for ruling in rulings(sheets(["notes id", "id notes"]), ["notes"]) {
     expect ruling.order.join(" ") == "notes id"
-    expect losses(ruling) == ["list 1 has id before notes"]
+    expect losses(ruling) == "1:id<notes"
   }
 }
 
@@ -124,7 +119,7 @@ test "an item that's in only one list may change sides in a contradiction, and r
     expect ruling.order.join(" ") == "a b c z x"
     expect ruling.overruled().map(lost => "{lost.before}{lost.after}").sorted()
       == ["xa", "xb", "xc", "za", "zb", "zc"]
-    expect displaced(ruling) == ["1 z", "1 x"]
+    expect displaced(ruling) == "1:z 1:x"
     expect ruling.explain(Precedence { list: 1, before: "z", after: "x" }) is none
     expect ruling.explain(Precedence { list: 1, before: "x", after: "a" }) is not none
   }

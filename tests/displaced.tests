@@ -1,18 +1,19 @@
 import weave { Displaced }
 import ./calls { by_trust, rulings, sources_of }
-import ./letters { displaced, lists_of, ruling, word }
+import ./letters { lists_of, ruling, word }
 import ./model { Small }
+import ./reports { displaced }
 
 expect displaced(ruling([])) == ""
 expect displaced(ruling(["abd", "", "acd"])) == ""
 
 test "a column that's out of place is named, and not those that it passed" {
-  expect displaced(ruling(["tabc", "abct", "abct"])) == "1t 2t"
-  expect displaced(ruling(["abct", "tabc"])) == "1t"
+  expect displaced(ruling(["tabc", "abct", "abct"])) == "1:t 2:t"
+  expect displaced(ruling(["abct", "tabc"])) == "1:t"
 }
 
 test "a list keeps its earlier keys if it can, and a repeat is never displaced" {
-  expect displaced(ruling(["ab", "baba"])) == "1a"
+  expect displaced(ruling(["ab", "baba"])) == "1:a"
   expect displaced(ruling(["ab", "aba"])) == ""
 }
 
@@ -20,7 +21,7 @@ test "displaced keys are reported by trust, then by list, then in the list's ord
   sources = sources_of(lists_of(["deabc", "abcde", "baced", "edcba", ""]), [0, 2, 1])
   for outcome in rulings(sources) {
     expect word(outcome.order) == "abcde"
-    expect displaced(outcome) == "2a 2d 0d 0e 3d 3c 3b 3a"
+    expect displaced(outcome) == "2:a 2:d 0:d 0:e 3:d 3:c 3:b 3:a"
   }
 }
 

@@ -1,32 +1,29 @@
 import weave { Precedence }
 import ./calls { by_trust, sources_of }
-import ./letters { merged, ruling, spelled }
-
-fn reason(lists: [Str], list: Size, before: Char, after: Char) -> Text? {
-  spelled((try ruling(lists).explain(Precedence { list, before, after })).circle)
-}
+import ./letters { merged, ruling }
+import ./reports { reason }
 
 test "a flat disagreement takes two steps" {
-  expect reason(["ab", "bc", "axyc", "ca"], 3, 'c', 'a') == "3ca 2ac"
+  expect reason(ruling(["ab", "bc", "axyc", "ca"]), 3, 'c', 'a') == "3:c<a 2:a<c"
 }
 
 test "a circle can go through several lists, including the loser's own" {
-  expect reason(["axb", "byc", "ca"], 2, 'c', 'a') == "2ca 0ab 1bc"
-  expect reason(["abcz", "zxabc"], 1, 'z', 'x') == "1zx 1xa 0az"
+  expect reason(ruling(["axb", "byc", "ca"]), 2, 'c', 'a') == "2:c<a 0:a<b 1:b<c"
+  expect reason(ruling(["abcz", "zxabc"]), 1, 'z', 'x') == "1:z<x 1:x<a 0:a<z"
 }
 
 test "a precedence that was overruled is never the reason for another" {
-  expect reason(["ab", "bc", "ca", "cxa"], 3, 'c', 'a') == "3ca 0ab 1bc"
+  expect reason(ruling(["ab", "bc", "ca", "cxa"]), 3, 'c', 'a') == "3:c<a 0:a<b 1:b<c"
 }
 
 test "there's no reason for what wasn't overruled" {
-  lists = ["abc", "ba"]
-  expect reason(lists, 0, 'a', 'b') is none
-  expect reason(lists, 0, 'b', 'a') is none
-  expect reason(lists, 1, 'c', 'a') is none
-  expect reason(lists, 1, 'b', 'b') is none
-  expect reason(lists, 1, 'b', 'q') is none
-  expect reason(lists, 2, 'b', 'a') is none
+  outcome = ruling(["abc", "ba"])
+  expect reason(outcome, 0, 'a', 'b') is none
+  expect reason(outcome, 0, 'b', 'a') is none
+  expect reason(outcome, 1, 'c', 'a') is none
+  expect reason(outcome, 1, 'b', 'b') is none
+  expect reason(outcome, 1, 'b', 'q') is none
+  expect reason(outcome, 2, 'b', 'a') is none
 }
 
 test "a contradiction reads as a sentence" {

@@ -1,24 +1,21 @@
 // Votes on sheets that disagree about where one column goes.
 
 import random
-import weave { Ruling, Source }
+import weave { Source }
 import ./calls { by_vote, sources_of }
 import ./model
+import ./reports { displaced }
 import ./words { copies, sheets }
-
-fn displaced(ruling: Ruling<Text, Text>) -> List<Text> {
-  ruling.displaced().map(each => "{each.list} {each.key}")
-}
 
 test "columns that the winning sheets lack stay between their neighbors" {
   sources = copies("total id street city", 3) + copies("id name street apt city total", 2)
   ruling = by_vote(sources)
   expect ruling.order.join(" ") == "total id name street apt city"
-  expect displaced(ruling) == ["3 total", "4 total"]
+  expect displaced(ruling) == "3:total 4:total"
   for list in [3, 4] {
-    losses = ruling.overruled().filter(lost => lost.list == list)
-    expect losses.map(lost => lost.before).sorted() == ["apt", "city", "id", "name", "street"]
-    expect losses.all(lost => lost.after == "total")
+    report = ruling.overruled().filter(lost => lost.list == list)
+    expect report.map(lost => lost.before).sorted() == ["apt", "city", "id", "name", "street"]
+    expect report.all(lost => lost.after == "total")
   }
 
   backward = by_vote(sources_of(sources.map(source => source.items.reversed())))
@@ -29,7 +26,7 @@ test "a list that agrees doesn't tear a column from its neighbors" {
   lines = ["total id street city", "id name street apt city total", "street apt"]
   ruling = by_vote(sheets(lines, [2, 1]))
   expect ruling.order.join(" ") == "total id name street apt city"
-  expect displaced(ruling) == ["1 total"]
+  expect displaced(ruling) == "1:total"
 }
 
 test "only total is displaced when the winning sheets lack every tenth column" {
@@ -37,7 +34,7 @@ test "only total is displaced when the winning sheets lack every tenth column" {
   most = all.filter(column => not column.ends_with("5"))
   ruling = by_vote(copies("total {most.join(" ")}", 21) + copies("{all.join(" ")} total", 19))
   expect ruling.order.join(" ") == "total {all.join(" ")}"
-  expect displaced(ruling) == List.filled_by(19, i => "{21 + i} total")
+  expect displaced(ruling) == List.filled_by(19, i => "{21 + i}:total").join(" ")
 }
 
 test "a column stays in place when only the first of its sheets has others around it" {

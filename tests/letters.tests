@@ -1,6 +1,6 @@
 // Lets an example write each list as a word, with a letter for each item.
 
-import weave { Precedence, Ruling }
+import weave { Ruling }
 import ./calls { by_trust, sources_of }
 
 pub fn word(letters: [Char]) -> Text { letters.map(letter => "{letter}").join("") }
@@ -20,15 +20,3 @@ pub fn vote(lists: [Str], trusts: [Int] = []) -> Ruling<Char, Char> {
 }
 
 pub fn settled(lists: [Str]) -> Text { word(ruling(lists).order) }
-
-// Writes "list 1 has a before b" as "1ab".
-pub fn spelled(precedences: [Precedence<Char>]) -> Text {
-  precedences.map(each => "{each.list}{each.before}{each.after}").join(" ")
-}
-
-pub fn overruled(lists: [Str]) -> Text { spelled(ruling(lists).overruled().list()) }
-
-// Writes "list 1 has a out of place" as "1a".
-pub fn displaced(outcome: Ruling<Char, Char>) -> Text {
-  outcome.displaced().map(each => "{each.list}{each.key}").join(" ")
-}

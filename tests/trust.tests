@@ -1,7 +1,8 @@
 import weave { Precedence, Source }
 import ./calls { by_trust, sources_of }
-import ./letters { overruled, settled }
+import ./letters { settled }
 import ./model { Small }
+import ./reports { losses }
 
 expect settled([]) == ""
 expect settled(["ab", "ba", "ba"]) == "ab"
@@ -15,8 +16,8 @@ test "trust decides, and then the order of the lists" {
 }
 
 test "the least trusted list has no say in what the others lose" {
-  others = overruled(["ba", "ps", "asb", "as"])
-  expect overruled(["ba", "ps", "asb", "as", "sap"]).cut_text(" 4").0 == others
+  others = losses(letters.ruling(["ba", "ps", "asb", "as"]))
+  expect losses(letters.ruling(["ba", "ps", "asb", "as", "sap"])).cut_text(" 4").0 == others
 }
 
 test "a key's item comes from the most trusted list that has it" {
@@ -49,9 +50,9 @@ test "an item that fits beside neither neighbor keeps as much of its list as it 
 }
 
 test "the report has every broken pair, and not only those that were side by side" {
-  expect overruled(["abc", "", "ac"]) == ""
-  expect overruled(["cb", "abcd", "da"]) == "1bc 2da"
-  expect overruled(["abc", "cba"]) == "1cb 1ca 1ba"
+  expect losses(letters.ruling(["abc", "", "ac"])) == ""
+  expect losses(letters.ruling(["cb", "abcd", "da"])) == "1:b<c 2:d<a"
+  expect losses(letters.ruling(["abc", "cba"])) == "1:c<b 1:c<a 1:b<a"
 }
 
 test "the report names lists by the caller's numbers, and starts with the most trusted" {

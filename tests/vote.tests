@@ -1,40 +1,34 @@
-import weave { Precedence, Ruling }
 import ./calls { by_trust, by_vote, sources_of }
-import ./letters { displaced, lists_of, spelled, vote, word }
+import ./letters { lists_of, vote, word }
 import ./model { Small }
+import ./reports { displaced, losses, reason }
 import ./words { sheets }
-
-fn losses(ruling: Ruling<Char, Char>) -> Text { spelled(ruling.overruled().list()) }
-
-fn reason(ruling: Ruling<Char, Char>, list: Size, before: Char, after: Char) -> Text? {
-  spelled((try ruling.explain(Precedence { list, before, after })).circle)
-}
 
 test "one odd sheet is outvoted by 39" {
   lists = List.filled(1, "tabc") + List.filled(39, "abct")
   ruling = vote(lists)
   expect word(ruling.order) == "abct"
-  expect losses(ruling) == "0ta 0tb 0tc"
-  expect displaced(ruling) == "0t"
+  expect losses(ruling) == "0:t<a 0:t<b 0:t<c"
+  expect displaced(ruling) == "0:t"
   expect ruling.voters('a', 't').map(list => Int(list)) == List.filled_by(39, i => i + 1)
-  expect reason(ruling, 0, 't', 'a') == "0ta 1at"
+  expect reason(ruling, 0, 't', 'a') == "0:t<a 1:a<t"
 
   trusted = by_trust(sources_of(lists_of(lists)))
   expect word(trusted.order) == "tabc"
-  expect displaced(trusted) == List.filled_by(39, i => "{i + 1}t").join(" ")
+  expect displaced(trusted) == List.filled_by(39, i => "{i + 1}:t").join(" ")
 }
 
 test "a list votes once, and the earlier wins a tie" {
   tied = vote(["ab", "BABA"])
-  expect word(tied.order) == "ab" and displaced(tied) == "1a"
+  expect word(tied.order) == "ab" and displaced(tied) == "1:a"
   outvoted = vote(["ab", "BABA", "BA"])
-  expect word(outvoted.order) == "ba" and displaced(outvoted) == "0b"
+  expect word(outvoted.order) == "ba" and displaced(outvoted) == "0:b"
 }
 
 test "less trusted lists add nothing, even on a tie" {
   ruling = vote(["ab", "ba", "ba", "ba", "ba"], [1, 1])
   expect word(ruling.order) == "ab"
-  expect losses(ruling) == "1ba 2ba 3ba 4ba"
+  expect losses(ruling) == "1:b<a 2:b<a 3:b<a 4:b<a"
   expect ruling.voters('b', 'a') == [1]
   expect ruling.voters('a', 'a').is_empty() and ruling.voters('a', 'q').is_empty()
 }
@@ -42,24 +36,24 @@ test "less trusted lists add nothing, even on a tie" {
 test "a circle is broken at its weakest step, and the others name their first voters" {
   ruling = vote(["ca", "ca", "ab", "ab", "ab", "bc", "bc", "bc", "bc"])
   expect word(ruling.order) == "abc"
-  expect losses(ruling) == "0ca 1ca"
-  expect reason(ruling, 1, 'c', 'a') == "1ca 2ab 5bc"
+  expect losses(ruling) == "0:c<a 1:c<a"
+  expect reason(ruling, 1, 'c', 'a') == "1:c<a 2:a<b 5:b<c"
 }
 
 test "a majority loses to a circle of stronger majorities" {
   ruling = vote(["abc", "bca", "cab"])
   expect word(ruling.order) == "abc"
-  expect losses(ruling) == "1ca 1ba 2ca 2cb"
-  expect reason(ruling, 1, 'c', 'a') == "1ca 0ab 0bc"
-  expect reason(ruling, 2, 'c', 'a') == "2ca 0ab 0bc"
-  expect displaced(ruling) == "1a 2c"
+  expect losses(ruling) == "1:c<a 1:b<a 2:c<a 2:c<b"
+  expect reason(ruling, 1, 'c', 'a') == "1:c<a 0:a<b 0:b<c"
+  expect reason(ruling, 2, 'c', 'a') == "2:c<a 0:a<b 0:b<c"
+  expect displaced(ruling) == "1:a 2:c"
 }
 
 test "of equally strong precedences, the one that gives an item a neighbor is kept" {
   ruling = vote(["axb", "baz", "ba"])
   expect word(ruling.order) == "xbaz"
-  expect losses(ruling) == "0ax 0ab"
-  expect displaced(ruling) == "0a"
+  expect losses(ruling) == "0:a<x 0:a<b"
+  expect displaced(ruling) == "0:a"
 }
 
 test "lists that agree lose nothing" {
