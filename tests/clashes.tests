@@ -185,7 +185,7 @@ test "lists that mostly agree, with a few names" {
 }
 
 // Returns short lists that agree on a few shared keys, and whose own keys compete for places.
-fn crowded_lists(edit rng: random.Rng) -> List<List<Int>> {
+fn lists_with_a_stray_each(edit rng: random.Rng) -> List<List<Int>> {
   var lists = List.filled(3 + rng.below(3), List<Int>())
   for i, edit list in lists {
     list = List.filled_by(4, key => key).filter(_ => rng.below(2) == 0)
@@ -198,7 +198,7 @@ fn crowded_lists(edit rng: random.Rng) -> List<List<Int>> {
 test "lists whose own keys compete for places, with a few names" {
   for seed in 0..3000 {
     var rng = random.new(u64(seed))
-    lists = crowded_lists(edit rng)
+    lists = lists_with_a_stray_each(edit rng)
     back = List.filled_by(1 + rng.below(4), _ => rng.below(4 + lists.size))
     expect_right_orders(lists, lists.map(_ => 0), back)
   }

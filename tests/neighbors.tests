@@ -43,12 +43,13 @@ test "items that all need one place queue for it" {
   expect merged(["xb", "yb", "ab", "ab"]) == "ayxb"
 }
 
-// Tries every way to finish an order that respects the lists.
-fn most_beside_neighbors(start: [Int], lists: [List<Int>]) -> Int {
+// Tries every way to finish an order that respects the lists, and returns the most strays that are
+// beside a neighbor.
+fn best_count_in_any_order(start: [Int], lists: [List<Int>]) -> Int {
   left = lists.map(list => list.filter(key => not start.has(key)))
   heads = model.distinct(left.filter_map(list => list.first()))
   ready = heads.filter(key => left.all(list => not list.has(key) or list[0] == key))
-  best = ready.map(key => most_beside_neighbors(start + [key], lists)).max()
+  best = ready.map(key => best_count_in_any_order(start + [key], lists)).max()
   best else model.count_beside_neighbors(start, lists)
 }
 
@@ -70,7 +71,7 @@ test "no order has more one-list items beside a neighbor" (shapes: [Shape; 4]) {
   }
 
   order = weave.merge(lists, key => key)
-  expect model.count_beside_neighbors(order, lists) == most_beside_neighbors([], lists)
+  expect model.count_beside_neighbors(order, lists) == best_count_in_any_order([], lists)
 }
 
 fn with_twin(key: Int) -> List<Int> {

@@ -75,9 +75,9 @@ test "each of many strays is beside a neighbor, if that's fair and there's room"
   for key in order.filter(key => key >= stray) { expect_best_place(order, lists, key) }
 }
 
-// Tries every fair way to add the strays to the order. Taking a stray out of a fair order leaves a
-// fair one, so they can be added one at a time.
-fn most_beside_neighbors(
+// Tries every fair way to add the strays to the order, and returns the most that are beside a
+// neighbor. Taking a stray out of a fair order leaves a fair one, so they can be added one by one.
+fn best_count_in_fair_places(
   order: [Int],
   strays: [Int],
   lists: [List<Int>],
@@ -88,13 +88,18 @@ fn most_beside_neighbors(
   places = List.filled_by(order.size + 1, place => place)
   places
     .filter_map(place => {
-      most_beside_neighbors(order[..place] + [next] + order[place..], strays[1..], lists, is_fair)
+      best_count_in_fair_places(
+        order[..place] + [next] + order[place..],
+        strays[1..],
+        lists,
+        is_fair,
+      )
     })
     .max()
 }
 
 // Returns three shuffled parts of four keys, with the strays scattered among them.
-fn crowded_lists(seed: u64, strays: [Int]) -> List<List<Int>> {
+fn shuffled_lists_with(seed: u64, strays: [Int]) -> List<List<Int>> {
   var rng = random.new(seed), lists = List.filled(3, List.filled_by(4, key => key))
   for edit list in lists {
     rng.shuffle(edit list)
@@ -113,10 +118,10 @@ fn crowded_lists(seed: u64, strays: [Int]) -> List<List<Int>> {
 test "no fair way to place the strays has more of them beside a neighbor" {
   strays = List.filled_by(4, i => stray + i)
   for seed in 0..1000 {
-    lists = crowded_lists(u64(seed), strays)
+    lists = shuffled_lists_with(u64(seed), strays)
     order = by_trust(sources_of(lists)).order
     expect model.count_beside_neighbors(order, lists)
-      == most_beside_neighbors(order.filter(key => key < stray), strays, lists, model.is_fair)
+      == best_count_in_fair_places(order.filter(key => key < stray), strays, lists, model.is_fair)
   }
 }
 
@@ -124,9 +129,9 @@ test "in a vote too, no fair way to place the strays has more of them beside a n
   set_time_limit(120s)
   strays = List.filled_by(4, i => stray + i)
   for seed in 0..1000 {
-    lists = crowded_lists(u64(seed), strays)
+    lists = shuffled_lists_with(u64(seed), strays)
     order = by_vote(sources_of(lists)).order
-    most = most_beside_neighbors(
+    most = best_count_in_fair_places(
       order.filter(key => key < stray),
       strays,
       lists,
