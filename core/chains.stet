@@ -100,3 +100,15 @@ pub fn ranks_in(order: [Int]) -> List<Int> {
   for rank, number in order { ranks[number] = rank }
   ranks
 }
+
+// Returns the chain's positions, sorted by where the order has their nodes.
+pub fn positions_by_rank(chain: [Node], ranks: [Int]) -> List<Size> {
+  claim every position in result { position < chain.size }
+  claim every position in 0..chain.size {
+    any listed in result { listed == position }
+  }
+
+  var positions: List<Size> = List.filled_by(chain.size, position => position)
+  positions.sort_by_int(position => ranks[chain[position]])
+  positions
+}

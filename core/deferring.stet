@@ -3,7 +3,7 @@
 // The *wanted* order has the other nodes as they were, and then the named ones. It's used unless it
 // would break a rule on overruling or on neighbors.
 
-import ./chains { Chain, Node, find_shared, ranks_in }
+import ./chains { Chain, Node, find_shared, positions_by_rank, ranks_in }
 
 type Deferral {
   chains: [Chain],
@@ -76,8 +76,7 @@ fn Deferral.allows(self, ranks: [Int], wanted_ranks: [Int]) -> Bool {
 // The chain's shared nodes have to keep the order that was settled. Any other node may change sides
 // in a contradiction, so long as the chain agrees with it about those that end up on either side.
 fn Deferral.stays_fair(self, chain: [Node], ranks: [Int], wanted_ranks: [Int]) -> Bool {
-  var positions = List.filled_by(chain.size, position => position)
-  positions.sort_by_int(position => wanted_ranks[chain[position]])
+  positions = positions_by_rank(chain, wanted_ranks)
   for i in 1..positions.size {
     (before, after) = (positions[i - 1], positions[i])
     if before > after and not (@is_shared[chain[before]] and @is_shared[chain[after]]) {
@@ -100,8 +99,7 @@ fn Deferral.as_far_as_allowed(self, order: [Node]) -> List<Node> {
   // For a node that's in one chain, its previous neighbor, if nothing from that chain parts them.
   var leaders: List<Node?> = List.filled(order.size, none)
   for chain in @chains {
-    var positions = List.filled_by(chain.size, position => position)
-    positions.sort_by_int(position => ranks[chain[position]])
+    positions = positions_by_rank(chain, ranks)
     for i in 1..positions.size {
       (before, after) = (chain[positions[i - 1]], chain[positions[i]])
       if positions[i - 1] + 1 == positions[i] and not @is_shared[after] { leaders[after] = before }

@@ -1,6 +1,6 @@
 // Finds the accepted precedences that an overruled one would have closed a circle with.
 
-import ./chains { Chain, Node, Span, Step, places_by_node }
+import ./chains { Chain, Node, Span, Step, places_by_node, positions_by_rank }
 import ./rules { puts_before }
 
 // A chain's nodes, read as the order has them, up to where the chain disagrees. Each pair of them
@@ -49,9 +49,7 @@ pub fn positions_of(chain: [Node], before: Node, after: Node) -> (Size, Size)? {
 }
 
 fn stretches_of(chain: Size, nodes: [Node], ranks: [Int]) -> List<Stretch> {
-  var sources: List<Size> = List.filled_by(nodes.size, position => position)
-  sources.sort_by_int(position => ranks[nodes[position]])
-
+  sources = positions_by_rank(nodes, ranks)
   var stretches = List<Stretch>(), start = 0
   for end in 1..=nodes.size {
     if end < nodes.size and sources[end - 1] < sources[end] { continue }

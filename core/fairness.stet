@@ -5,7 +5,7 @@
 // only tries those that are side by side. If accepted precedences lead from each to the next, they
 // lead from any of them to any later one.
 
-import ./chains { Chain, Node, Span, Step, find_shared }
+import ./chains { Chain, Node, Span, Step, find_shared, positions_by_rank }
 import ./ways { is_fair_to, is_forward, is_ranked, is_way, leads }
 
 // The most trusted chain comes first. `components` only narrows the searches, so if it's wrong, a
@@ -24,8 +24,7 @@ pub fn is_fair(chains: [Chain], ranks: [Int], components: [u32]) -> Bool {
       every earlier in 0..chain { is_fair_to(chains, ranks, earlier) }
     }
 
-    var positions = List.filled_by(nodes.size, position => position)
-    positions.sort_by_int(position => ranks[nodes[position]])
+    positions = positions_by_rank(nodes, ranks)
     if not links.joins_up(positions) { return false }
     proof {
       if is_ranked(chains, ranks) { ways.joined_chain_is_fair(chains, ranks, chain, positions) }

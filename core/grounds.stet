@@ -1,7 +1,7 @@
 // The accepted precedences that a vote's losses would have closed circles with.
 
 import graph { Graph }
-import ./chains { Chain, Node, Step, ranks_in, without_repeats }
+import ./chains { Chain, Node, Step, positions_by_rank, ranks_in, without_repeats }
 import ./outvoting { is_outvoted, is_strong, is_strong_way, leads }
 import ./overruling { BrokenSteps }
 import ./polling { Poll, Strength }
@@ -99,8 +99,7 @@ pub fn Grounds.is_fair(self, chains: [Chain], ranks: [Int]) -> Bool {
       }
     }
 
-    var positions = List.filled_by(nodes.size, position => position)
-    positions.sort_by_int(position => ranks[nodes[position]])
+    positions = positions_by_rank(nodes, ranks)
     if not @do_own_nodes_fit(nodes, positions, ranks) { return false }
     proof {
       if is_sound {
