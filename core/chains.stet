@@ -2,7 +2,8 @@
 
 import ./ways { are_chains }
 
-// Stands for one distinct key. Nodes are numbered from 0.
+// Stands for one distinct key. Nodes are numbered from 0. One that's in several chains is *shared*,
+// and one that's in only one is a *stray*.
 pub type Node = Int
 
 // One list's nodes in order, with none repeated.
@@ -62,7 +63,7 @@ pub spec fn are_places(places: [Place], node: Node, chains: [Chain], count: Int)
     and places.strictly_sorted((a, b) => a.chain < b.chain)
 }
 
-// Says for each node whether more than one chain has it.
+// Says for each node whether it's shared.
 pub fn find_shared(chains: [Chain], node_count: Size) -> List<Bool> {
   var counts = List.filled(node_count, 0)
   for chain in chains {

@@ -1,81 +1,84 @@
 // Sends named nodes to the back of a finished order, as far as the chains allow.
 //
-// The *wanted* order has the other nodes as they were, and then the named ones. It's used unless it
-// would break a rule on overruling or on neighbors.
+// The *wanted* order has the unnamed nodes as they were, and then the named ones. It's used unless
+// it would break the rule on overruling, or leave a stray without a neighbor.
+//
+// If it would, then each chain's nodes are kept as the finished order has them, so that the same
+// precedences are accepted. The order is built again from the back, with three kinds of node:
+// - A named node takes the first place that it can, once the nodes that hold it have theirs.
+// - A *companion* is an unnamed stray that would otherwise lose its only neighbor, the next one. It
+//   goes directly before that one, wherever that is.
+// - The others are *staying*. They keep their order, and take the places that are left.
 
 import ./chains { Chain, Node, find_shared, positions_by_rank, ranks_in }
+import ./holding { Holds, Turn }
 
 type Deferral {
   chains: [Chain],
+  // The finished order, and each node's position in it.
+  order: [Node],
+  ranks: List<Int>,
   is_shared: List<Bool>,
+  neighbors: List<Neighbors>,
   named: List<Node>,
-  // Each node's index in `named`.
-  turns: List<Int?>,
+  turns: List<Turn?>,
 }
 
-// The neighbors from a node's chains that an order has directly beside it.
+// The nodes on either side of a stray in its chain. These are left empty for a shared node.
 type Neighbors { previous: Node? = none, next: Node? = none }
-
-// Each unnamed node either keeps its place in `staying`, or is the companion of the node after it.
-type Unnamed { staying: List<Node>, companions: List<Node?> }
 
 // `named` may repeat a node, and only the first time counts.
 pub fn send_back(take order: List<Node>, named: [Node], chains: [Chain]) -> List<Node> {
   claim if named.is_empty() { result == old order }
 
   if named.is_empty() { return order }
-  deferral = Deferral(chains, Set.of(named).keys(), order.size)
+  deferral = Deferral(chains, order, Set.of(named).keys())
   wanted = order.filter(node => not deferral.is_named(node)) + deferral.named
-  if deferral.allows(ranks_in(order), ranks_in(wanted)) {
-    wanted
-  } else {
-    deferral.as_far_as_allowed(order)
-  }
+  if deferral.allows(ranks_in(wanted)) { wanted } else { deferral.as_far_as_allowed() }
 }
 
-fn Deferral.new(chains: [Chain], take named: List<Node>, node_count: Size) -> Deferral {
-  var turns: List<Int?> = List.filled(node_count, none)
+fn Deferral.new(chains: [Chain], order: [Node], take named: List<Node>) -> Deferral {
+  var turns: List<Turn?> = List.filled(order.size, none)
   for turn, node in named { turns[node] = turn }
-  Deferral { chains, is_shared: find_shared(chains, node_count), named, turns }
+
+  is_shared = find_shared(chains, order.size)
+  var neighbors = List.filled(order.size, Neighbors {})
+  for chain in chains {
+    for i, node in chain {
+      if is_shared[node] { continue }
+      neighbors[node] = Neighbors { previous: chain.get(i - 1), next: chain.get(i + 1) }
+    }
+  }
+
+  Deferral { chains, order, ranks: ranks_in(order), is_shared, neighbors, named, turns }
 }
 
 fn Deferral.is_named(self, node: Node) -> Bool { @turns[node] is not none }
 
-// Says whether the node has a right to stay beside this neighbor, unless it has its other one.
-fn Deferral.is_tied(self, node: Node, neighbor: Node?) -> Bool {
+// Returns those of a stray's neighbors that an order has directly beside it.
+inline fn Deferral.neighbors_beside(self, stray: Node, ranks: [Int]) -> Neighbors {
+  Neighbors { previous, next } = @neighbors[stray]
+  Neighbors {
+    previous: if previous is some(node) and ranks[node] + 1 == ranks[stray] { node } else { none },
+    next: if next is some(node) and ranks[stray] + 1 == ranks[node] { node } else { none },
+  }
+}
+
+// Says whether a stray that's beside this neighbor has a right to stay beside one of its two. It
+// has none if it's named itself, or if the neighbor is a named stray.
+fn Deferral.is_tied(self, stray: Node, neighbor: Node?) -> Bool {
   other = neighbor else return false
-  not @is_shared[node] and not @is_named(node) and (@is_shared[other] or not @is_named(other))
+  not @is_named(stray) and (@is_shared[other] or not @is_named(other))
 }
 
-fn Deferral.neighbors_in(self, ranks: [Int]) -> List<Neighbors> {
-  var neighbors = List.filled(ranks.size, Neighbors {})
-  for chain in @chains {
-    for i in 1..chain.size {
-      (before, after) = (chain[i - 1], chain[i])
-      if ranks[before] + 1 != ranks[after] { continue }
-      neighbors[before].next = after
-      neighbors[after].previous = before
-    }
-  }
-
-  neighbors
+fn Deferral.allows(self, wanted_ranks: [Int]) -> Bool {
+  @chains.all(chain => @stays_fair(chain, wanted_ranks))
+    and not @order.any(node => @loses_neighbor(node, wanted_ranks))
 }
 
-fn Deferral.allows(self, ranks: [Int], wanted_ranks: [Int]) -> Bool {
-  if not @chains.all(chain => @stays_fair(chain, ranks, wanted_ranks)) { return false }
-
-  kept = @neighbors_in(wanted_ranks)
-  for node, had in @neighbors_in(ranks) {
-    is_tied = @is_tied(node, had.previous) or @is_tied(node, had.next)
-    if is_tied and kept[node] is Neighbors { previous: none, next: none } { return false }
-  }
-
-  true
-}
-
-// The chain's shared nodes have to keep the order that was settled. Any other node may change sides
-// in a contradiction, so long as the chain agrees with it about those that end up on either side.
-fn Deferral.stays_fair(self, chain: [Node], ranks: [Int], wanted_ranks: [Int]) -> Bool {
+// The chain's shared nodes have to keep the order that was settled. A stray may change sides in a
+// contradiction, so long as the chain agrees with it about those that end up on either side.
+fn Deferral.stays_fair(self, chain: [Node], wanted_ranks: [Int]) -> Bool {
   positions = positions_by_rank(chain, wanted_ranks)
   for i in 1..positions.size {
     (before, after) = (positions[i - 1], positions[i])
@@ -85,85 +88,110 @@ fn Deferral.stays_fair(self, chain: [Node], ranks: [Int], wanted_ranks: [Int]) -
   }
 
   shared = positions.map(position => chain[position]).filter(node => @is_shared[node])
-  shared.map(node => ranks[node]).is_sorted()
+  shared.map(node => @ranks[node]).is_sorted()
 }
 
-// Keeps each chain's nodes as the order has them, so the same precedences are accepted. It fills
-// the places from the back, each with the last named node that could go there, if there is one.
-fn Deferral.as_far_as_allowed(self, order: [Node]) -> List<Node> {
-  ranks = ranks_in(order)
+fn Deferral.loses_neighbor(self, node: Node, wanted_ranks: [Int]) -> Bool {
+  kept = @neighbors_beside(node, wanted_ranks)
+  if kept is not Neighbors { previous: none, next: none } { return false }
 
-  // A named node waits for the next node of each of its chains. These refer to it by its turn.
-  var waits = List.filled(@named.size, 0), waiters = List.filled(order.size, List<Int>())
-
-  // For a node that's in one chain, its previous neighbor, if nothing from that chain parts them.
-  var leaders: List<Node?> = List.filled(order.size, none)
-  for chain in @chains {
-    positions = positions_by_rank(chain, ranks)
-    for i in 1..positions.size {
-      (before, after) = (chain[positions[i - 1]], chain[positions[i]])
-      if positions[i - 1] + 1 == positions[i] and not @is_shared[after] { leaders[after] = before }
-      turn = @turns[before] else continue
-      waits[turn] += 1
-      waiters[after].push(turn)
-    }
-  }
-
-  var ready = Heap<Int>()
-  for turn, count in waits {
-    if count == 0 { ready.push(turn, (a, b) => a > b) }
-  }
-
-  var unnamed = @sort_out(order, @neighbors_in(ranks), leaders, waiters)
-  var placed = List<Node>(), companion: Node? = none
-  loop {
-    node = companion
-      else ready.pop((a, b) => a > b).map(turn => @named[turn])
-      else unnamed.staying.pop()
-      else return placed.reversed()
-
-    placed.push(node)
-    companion = unnamed.companions[node]
-    for turn in waiters[node] {
-      waits[turn] -= 1
-      if waits[turn] == 0 { ready.push(turn, (a, b) => a > b) }
-    }
-  }
+  had = @neighbors_beside(node, @ranks)
+  @is_tied(node, had.previous) or @is_tied(node, had.next)
 }
 
-// A node that can only be beside its next neighbor is that one's companion, and goes wherever it
-// does. One that will be beside its previous neighbor needs no help, since no other waits for it.
-fn Deferral.sort_out(
-  self,
-  order: [Node],
-  neighbors: [Neighbors],
-  leaders: [Node?],
-  waiters: [List<Int>],
-) -> Unnamed {
-  var companions: List<Node?> = List.filled(order.size, none), staying = List<Node>()
+fn Deferral.as_far_as_allowed(self) -> List<Node> {
+  var settled = copy @chains
+  for edit chain in settled { chain.sort_by_int(node => @ranks[node]) }
 
-  // Says which nodes can't pass all those that are staying so far.
-  var is_held = List.filled(order.size, false), holders = List<Node>()
-  for node in order {
+  holds = Holds(settled, @named, @turns)
+  fill_from_back(@sort_out_unnamed(settled, holds), holds)
+}
+
+// A stray that's tied to its next neighbor becomes that one's companion, unless it will end up
+// beside its previous one anyway. `settled` has each chain's nodes as the order has them.
+fn Deferral.sort_out_unnamed(self, settled: [Chain], holds: Holds) -> Unnamed {
+  is_parted = @find_parted(settled)
+  var unnamed = Unnamed(@order.size)
+  for node in @order {
     if @is_named(node) { continue }
+    will_have_previous = @neighbors[node].previous is some(previous)
+      and not is_parted[node]
+      and unnamed.can_come_last(previous)
 
-    // Either all that's between the two is leaving, or the leader can come this far.
-    will_follow =
-      leaders[node] is some(leader) and (staying.last() == leader or not is_held[leader])
-    if neighbors[node].next is some(next) and @is_tied(node, next) and not will_follow {
-      companions[next] = node
-      continue
-    }
-
-    staying.push(node)
-    holders.push(node)
-    while holders.pop() is some(holder) {
-      if is_held[holder] { continue }
-      is_held[holder] = true
-      for turn in waiters[holder] { holders.push(@named[turn]) }
-      if companions[holder] is some(companion) { holders.push(companion) }
+    if @neighbors_beside(node, @ranks).next is some(next)
+        and @is_tied(node, next)
+        and not will_have_previous {
+      unnamed.companions[next] = node
+    } else {
+      unnamed.add_staying(node, holds)
     }
   }
 
-  Unnamed { staying, companions }
+  unnamed
+}
+
+// Says for each stray whether a contradiction has rearranged its chain, so that it no longer
+// follows its previous neighbor there.
+fn Deferral.find_parted(self, settled: [Chain]) -> List<Bool> {
+  var is_parted = List.filled(@order.size, false)
+  for at, chain in settled {
+    if chain == @chains[at] { continue }
+    for i, node in chain {
+      if not @is_shared[node] {
+        is_parted[node] = chain.get(i - 1) != @neighbors[node].previous
+      }
+    }
+  }
+
+  is_parted
+}
+
+// The unnamed nodes that have been sorted out so far, from the front of the order.
+type Unnamed {
+  staying: List<Node>,
+  // Each node's companion.
+  companions: List<Node?>,
+  // Says which nodes can't pass the last one that's staying.
+  is_pinned: List<Bool>,
+}
+
+fn Unnamed.new(node_count: Size) -> Unnamed {
+  Unnamed {
+    staying: [],
+    companions: List.filled(node_count, none),
+    is_pinned: List.filled(node_count, false),
+  }
+}
+
+// Says whether no other node that's staying has to come after this one.
+fn Unnamed.can_come_last(self, node: Node) -> Bool {
+  @staying.last() == node or not @is_pinned[node]
+}
+
+// A node that stays is pinned. So are those that a pinned node holds, and its companion.
+fn Unnamed.add_staying(edit self, first: Node, holds: Holds) {
+  @staying.push(first)
+  var node = first, pending = List<Node>()
+  loop {
+    if not @is_pinned[node] {
+      @is_pinned[node] = true
+      for turn in holds.held_turns[node] { pending.push(holds.named[turn]) }
+      if @companions[node] is some(companion) { pending.push(companion) }
+    }
+
+    node = pending.pop() else return
+  }
+}
+
+// Gives each place to the companion of the node after it, or else to a named node that's free, or
+// else to the last of those that are staying.
+fn fill_from_back(take unnamed: Unnamed, take holds: Holds) -> List<Node> {
+  var placed = List<Node>(), companion: Node? = none
+  while (companion else holds.pop_free() else unnamed.staying.pop()) is some(node) {
+    placed.push(node)
+    holds.release(node)
+    companion = unnamed.companions[node]
+  }
+
+  placed.reversed()
 }
