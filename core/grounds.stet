@@ -172,7 +172,7 @@ fn Grounds.are_losses_fair(self, layouts: [Chain], ranks: [Int]) -> Bool {
     }
 
     if @poll.first_voter(lost.before, lost.after) != lost.chain { continue }
-    least = @poll.strength(lost.before, lost.after) else panic("the chain states it")
+    least = @poll.stated_strength(lost.before, lost.after)
     if @accepted_step(lost.after, lost.before, least, ranks) is some(opposite) {
       proof outvoting.step_leads(@poll, ranks, least, opposite)
       continue

@@ -148,6 +148,13 @@ pub fn Poll.strength(self, before: Node, after: Node) -> Strength? {
   Strength { trust, votes, first_voter }
 }
 
+// The same, for a precedence that the caller has read from a chain.
+pub fn Poll.stated_strength(self, before: Node, after: Node) -> Strength {
+  claim if @is_sound() { @has_strength(before, after, result) }
+
+  @strength(before, after) else panic("the chain states it")
+}
+
 pub spec fn Poll.is_first(self, step: Step) -> Bool {
   opaque
 
