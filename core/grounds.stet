@@ -68,9 +68,20 @@ pub fn Grounds.is_fair(self, chains: [Chain], ranks: [Int]) -> Bool {
     }
   }
 
+  @are_shared_losses_fair(chains, ranks) and @do_all_strays_fit(chains, ranks)
+}
+
+// Checks the losses between shared nodes. Chains that have the same ones are only checked once.
+fn Grounds.are_shared_losses_fair(self, chains: [Chain], ranks: [Int]) -> Bool {
+  spec is_sound = @poll.is_sound() and @poll.chains == chains and is_ranked(chains, ranks)
+
+  claim if result and is_sound { outvoting.are_shared_losses_fair(@poll, ranks) }
+
   shared = chains.map(chain => @shared_in(chain))
   layouts = without_repeats(shared)
-  if not @are_losses_fair(layouts, ranks) { return false }
+  if not @are_layouts_fair(layouts, ranks) { return false }
+
+  // A precedence's first voter can't repeat an earlier layout, so its losses have been checked.
   prove if is_sound { outvoting.are_shared_losses_fair(@poll, ranks) } by {
     prove is_ranked(layouts, ranks)
     prove every step: Step {
@@ -86,24 +97,6 @@ pub fn Grounds.is_fair(self, chains: [Chain], ranks: [Int]) -> Bool {
         prove every earlier in 0..chain {
           not rules.puts_before(shared[earlier], step.before, step.after)
         }
-      }
-    }
-  }
-
-  for chain, nodes in chains {
-    invariant if is_sound {
-      every step: Step {
-        if step.chain < chain and is_broken(chains, ranks, step) {
-          is_outvoted(@poll, ranks, step.before, step.after)
-        }
-      }
-    }
-
-    positions = positions_by_rank(nodes, ranks)
-    if not @do_own_nodes_fit(nodes, positions, ranks) { return false }
-    proof {
-      if is_sound {
-        outvoting.all_losses_are_fair(@poll, ranks, chain, positions)
       }
     }
   }
@@ -128,28 +121,9 @@ fn Grounds.shared_in(self, chain: [Node]) -> Chain {
   chain.filter(node => @poll.is_shared(node))
 }
 
-// Reads the chain's nodes as the order has them, and says whether each that's in no other chain
-// agrees with those on either side. Its precedences are the weakest that the chain states, so if
-// the shared nodes' losses are fair, then accepted steps that are no weaker lead all along the
-// chain.
-fn Grounds.do_own_nodes_fit(self, chain: [Node], positions: [Int], ranks: [Int]) -> Bool {
-  claim if result { outvoting.goes_forward(@poll, ranks, chain, positions) }
-
-  for i in 1..positions.size {
-    (before, after) = (chain[positions[i - 1]], chain[positions[i]])
-    if ranks[before] >= ranks[after] { return false }
-    if positions[i - 1] > positions[i]
-        and not (@poll.is_shared(before) and @poll.is_shared(after)) {
-      return false
-    }
-  }
-
-  true
-}
-
 // Counts the votes on each broken pair of shared nodes. A layout has one chain's shared nodes, or
 // none if an earlier chain has the same.
-fn Grounds.are_losses_fair(self, layouts: [Chain], ranks: [Int]) -> Bool {
+fn Grounds.are_layouts_fair(self, layouts: [Chain], ranks: [Int]) -> Bool {
   spec is_sound = @poll.is_sound() and is_ranked(layouts, ranks)
 
   claim if result and is_sound {
@@ -229,6 +203,61 @@ fn Grounds.sweep(self, start: Node, window: [Node], ranks: [Int], edit arrivals:
       arrivals[link.after] = Arrival { start, strength: weakest }
     }
   }
+}
+
+// Checks the strays' losses, supposing that those between shared nodes are fair.
+fn Grounds.do_all_strays_fit(self, chains: [Chain], ranks: [Int]) -> Bool {
+  spec is_sound = @poll.is_sound()
+    and @poll.chains == chains
+    and is_ranked(chains, ranks)
+    and outvoting.are_shared_losses_fair(@poll, ranks)
+
+  claim if result and is_sound {
+    every step: Step {
+      if is_broken(chains, ranks, step) { is_outvoted(@poll, ranks, step.before, step.after) }
+    }
+  }
+
+  for chain, nodes in chains {
+    invariant if is_sound {
+      every step: Step {
+        if step.chain < chain and is_broken(chains, ranks, step) {
+          is_outvoted(@poll, ranks, step.before, step.after)
+        }
+      }
+    }
+
+    positions = positions_by_rank(nodes, ranks)
+    if not @do_strays_fit(nodes, positions, ranks) { return false }
+    proof {
+      if is_sound {
+        outvoting.all_losses_are_fair(@poll, ranks, chain, positions)
+      }
+    }
+  }
+
+  true
+}
+
+// Reads the chain's nodes as the order has them, and says whether each stray agrees with those on
+// either side. Its precedences are the weakest that the chain states, so if the shared nodes'
+// losses are fair, then accepted steps that are no weaker lead all along the chain.
+//
+// `Deferral.stays_fair` looks much the same, but it chooses the order that this checks, so the two
+// have to stay apart.
+fn Grounds.do_strays_fit(self, chain: [Node], positions: [Int], ranks: [Int]) -> Bool {
+  claim if result { outvoting.goes_forward(@poll, ranks, chain, positions) }
+
+  for i in 1..positions.size {
+    (before, after) = (chain[positions[i - 1]], chain[positions[i]])
+    if ranks[before] >= ranks[after] { return false }
+    if positions[i - 1] > positions[i]
+        and not (@poll.is_shared(before) and @poll.is_shared(after)) {
+      return false
+    }
+  }
+
+  true
 }
 
 // Returns accepted steps from the lost one's `after` back to its `before`, each at least as strong.
