@@ -4,6 +4,8 @@
 
 pub module
 
+part core/merging
+
 import ./core/amending
 import ./core/arranging
 import ./core/chains { Chain, Node, Step, ranks_in }
@@ -77,67 +79,26 @@ pub fn merge<T: Copy, K: Key + Copy + Owned>(
     every any_order: [K] { not rules.respects_all(any_order, given) }
   }
 
-  key_lists = keys_of(lists, key)
-  var numbering = Numbering<K>.new()
-  for at, keys in key_lists {
-    invariant numbering.lists == key_lists[..at]
-
-    numbering.add_list(keys)
-  }
-
-  anchors = arranging.anchors_of(numbering.chains, numbering.keys.size)
-  arranged = arranging.arrange(numbering.chains, anchors, numbering.keys.size) catch found {
+  input = Input.of_lists(lists, key)
+  numbering = input.numbering
+  arranged = arranging.arrange(numbering.chains, input.anchors(), input.node_count()) catch found {
     circle = found.steps.map(step => Precedence {
-      list: step.chain,
+      list: input.ranking[step.chain],
       before: numbering.keys[step.before],
       after: numbering.keys[step.after],
     })
 
-    if not checks.is_circle(circle, key_lists) { panic("the circle is real") }
-    prove every any_order: [K] { not rules.respects_all(any_order, key_lists) } by {
-      rules.circle_rules_out(any_order, circle, key_lists)
+    if not checks.is_circle(circle, input.key_lists) { panic("the circle is real") }
+    prove every any_order: [K] { not rules.respects_all(any_order, given) } by {
+      rules.circle_rules_out(any_order, circle, given)
     }
 
     fail Contradiction { circle }
   }
 
-  order = sent_back(arranged, back, numbering)
-  items = order.map(node => {
-    origin = numbering.origins[node]
-    lists[origin.chain][origin.position]
-  })
-
-  keys = items.map(key)
-  if not checks.has_each_key_once(keys, key_lists) { panic("the order has each key once") }
-  if not checks.respects_all(keys, key_lists) { panic("the order respects every list") }
-  items
-}
-
-fn keys_of<T, K: Owned>(lists: [List<T>], key: pure fn(T) -> K) -> List<List<K>> {
-  claim result == lists.map(list => list.map(key))
-
-  lists.map(list => list.map(key))
-}
-
-fn sent_back<K: Key + Copy + Owned>(
-  take order: List<Node>,
-  back: [K],
-  numbering: Numbering<K>,
-) -> List<Node> {
-  // Naming no keys, or only keys that no list has, changes nothing.
-  claim if every list in numbering.lists {
-    every key in back { not list.has(key) }
-  } {
-    result == old order
-  }
-
-  named = back.filter_map(key => numbering.node_of(key))
-  prove every key in numbering.keys {
-    any list in numbering.lists { list.has(key) }
-  }
-
-  prove if every key in back { not numbering.keys.has(key) } { named.is_empty() }
-  deferring.send_back(order, named, numbering.chains)
+  order = input.finish(arranged, key, back)
+  if not checks.respects_all(order.keys, input.key_lists) { panic("the order respects every list") }
+  order.items
 }
 
 // A list, and how far to believe it. A higher number is more trusted.
@@ -205,14 +166,10 @@ pub fn merge_by_trust<T: Copy, K: Key + Copy + Owned>(
     if rules.respects_all(any_order, given) { rules.respects_all(result.order.map(key), given) }
   }
 
-  key_lists = sources.map(source => source.items.map(key))
-  ranking = rank_by_trust(sources.map(source => source.trust))
-  numbering = numbered(key_lists, ranking)
-
-  anchors = arranging.anchors_of(numbering.chains, numbering.keys.size)
-  components = amending.components_of(anchors, numbering.keys.size)
-  amended = amending.amend(anchors, components)
-  ruling = ruling_for(sources, key, back, key_lists, ranking, numbering, amended)
+  input = Input.of_sources(sources, key)
+  anchors = input.anchors()
+  components = amending.components_of(anchors, input.node_count())
+  ruling = input.into_ruling(amending.amend(anchors, components), key, back)
   if not fairness.is_fair(ruling.numbering.chains, ruling.ranks, components) {
     panic("a precedence is overruled only when it would close a circle")
   }
@@ -252,14 +209,12 @@ pub fn merge_by_vote<T: Copy, K: Key + Copy + Owned>(
     rules.agreement_is_never_outvoted(result.outcome, any_order)
   }
 
-  key_lists = sources.map(source => source.items.map(key))
-  ranking = rank_by_trust(sources.map(source => source.trust))
-  numbering = numbered(key_lists, ranking)
-
-  anchors = arranging.anchors_of(numbering.chains, numbering.keys.size)
-  poll = Poll(numbering.chains, ranking.map(list => sources[list].trust), numbering.keys.size)
-  verdict = voting.amend(anchors, poll, numbering.keys.size)
-  var ruling = ruling_for(sources, key, back, key_lists, ranking, numbering, verdict.amended)
+  input = Input.of_sources(sources, key)
+  anchors = input.anchors()
+  chain_trusts = input.ranking.map(list => input.trusts[list])
+  poll = Poll(input.numbering.chains, chain_trusts, input.node_count())
+  verdict = voting.amend(anchors, poll, input.node_count())
+  var ruling = input.into_ruling(verdict.amended, key, back)
   grounds = Grounds(poll, verdict.decisive, ruling.numbering.chains, ruling.ranks)
   if not grounds.is_fair(ruling.numbering.chains, ruling.ranks) {
     panic("a precedence is outvoted only by a circle that's at least as strong")
@@ -270,84 +225,6 @@ pub fn merge_by_vote<T: Copy, K: Key + Copy + Owned>(
   )
   ruling.grounds = grounds
   ruling
-}
-
-fn numbered<K: Key + Copy + Owned>(key_lists: [List<K>], ranking: [Size]) -> Numbering<K> {
-  claim result.lists.size == ranking.size
-  claim every chain, list in ranking { key_lists.get(list) == result.lists[chain] }
-
-  var numbering = Numbering<K>.new()
-  for at, list in ranking {
-    invariant numbering.lists.size == at
-
-    numbering.add_list(key_lists[list])
-  }
-
-  numbering
-}
-
-// Places all the items, once each list's anchors have been amended to agree with the others'.
-fn ruling_for<T: Copy, K: Key + Copy + Owned>(
-  sources: [Source<T>],
-  key: pure fn(T) -> K,
-  back: [K],
-  key_lists: [List<K>],
-  take ranking: List<Size>,
-  take numbering: Numbering<K>,
-  amended: [Chain],
-) -> Ruling<T, K> {
-  spec lists = sources.map(source => source.items)
-  spec trusts = sources.map(source => source.trust)
-
-  proved require key_lists == sources.map(source => source.items.map(key))
-  proved require translating.has_lists(
-    Outcome { lists: key_lists, trusts, order: [] },
-    ranking,
-    numbering,
-  )
-  claim rules.has_each_key_once(result.order.map(key), key_lists)
-  claim every item in result.order { rules.stands_for(item, key(item), lists, key_lists, trusts) }
-  claim result.outcome == Outcome { lists: key_lists, trusts, order: result.order.map(key) }
-  claim result.ranking == old ranking and result.numbering.chains == (old numbering).chains
-  claim not result.is_by_vote()
-
-  arranged = arranging.arrange(numbering.chains, amended, numbering.keys.size) catch _ {
-    panic("amended chains agree with one another")
-  }
-
-  order = sent_back(arranged, back, numbering)
-  items = order.map(node => {
-    origin = numbering.origins[node]
-    sources[ranking[origin.chain]].items[origin.position]
-  })
-
-  keys = items.map(key)
-  prove every rank, item in items {
-    rules.stands_for(item, key(item), lists, key_lists, trusts)
-  } by {
-    spec origin = numbering.origins[order[rank]]
-    spec winner = ranking[origin.chain]
-    prove key(item) == numbering.keys[order[rank]]
-    prove every rival in 0..key_lists.size {
-      if rules.outranks(trusts, rival, winner) { not key_lists[rival].has(key(item)) }
-    } by {
-      winners_come_first(ranking, trusts, rival, origin.chain)
-    }
-  }
-
-  if not checks.has_each_key_once(keys, key_lists) { panic("the order has each key once") }
-
-  ranks = ranks_in(order)
-  spec outcome = Outcome { lists: key_lists, trusts, order: keys }
-  proof translating.order_translates(outcome, ranking, numbering, order, ranks)
-  Ruling {
-    order: items,
-    ranking,
-    trusts: sources.map(source => source.trust),
-    numbering,
-    ranks,
-    outcome: proof_only(outcome),
-  }
 }
 
 // Says that the list states the precedence, and that `order` breaks it.
@@ -519,12 +396,4 @@ pub fn Ruling.displaced(self) -> List<Displaced<K>> {
   }
 
   report
-}
-
-fn Ruling.precedence(self, step: Step) -> Precedence<K> {
-  claim translating.is_step_for(step, result, @ranking, @numbering)
-  claim translating.step_for(result, @ranking, @numbering) == step
-
-  keys = @numbering.keys
-  Precedence { list: @ranking[step.chain], before: keys[step.before], after: keys[step.after] }
 }
