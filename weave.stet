@@ -8,7 +8,7 @@ part core/merging
 
 import ./core/amending
 import ./core/arranging
-import ./core/chains { Chain, Node, Step, ranks_in }
+import ./core/chains { Chain, Node, Step, components_of, positions_of, ranks_in }
 import ./core/checks
 import ./core/deferring
 import ./core/displacing
@@ -168,7 +168,7 @@ pub fn merge_by_trust<T: Copy, K: Key + Copy + Owned>(
 
   input = Input.of_sources(sources, key)
   anchors = input.anchors()
-  components = amending.components_of(anchors, input.node_count())
+  components = components_of(anchors, input.node_count())
   ruling = input.into_ruling(amending.amend(anchors, components), key, back)
   if not fairness.is_fair(ruling.numbering.chains, ruling.ranks, components) {
     panic("a precedence is overruled only when it would close a circle")
@@ -286,7 +286,7 @@ pub fn Ruling.explain(self, overruled: Precedence<K>) -> Contradiction<K>? {
   before = try @numbering.node_of(overruled.before)
   after = try @numbering.node_of(overruled.after)
   if @ranks[before] < @ranks[after]
-      or explaining.positions_of(@numbering.chains[chain], before, after) is none {
+      or positions_of(@numbering.chains[chain], before, after) is none {
     return none
   }
 
@@ -349,9 +349,7 @@ pub fn Ruling.voters(self, before: K, after: K) -> List<Size> {
       Precedence { list, before, after },
     )
     if voters.first() is some(voter) and @trusts[list] < @trusts[voter] { continue }
-    if explaining.positions_of(@numbering.chains[chain], first, second) is not none {
-      voters.push(list)
-    }
+    if positions_of(@numbering.chains[chain], first, second) is not none { voters.push(list) }
   }
 
   voters

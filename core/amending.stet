@@ -5,7 +5,6 @@
 // are side by side are either as the chain has them, or are forced by earlier chains. Then if it
 // reverses a pair, the nodes between the two spell out the circle that the pair would close.
 
-import graph
 import ./accepted { Accepted }
 import ./chains { Chain, Node }
 import ./shuffling { Shuffle }
@@ -32,18 +31,6 @@ pub fn amend(chains: [Chain], components: [u32]) -> List<Chain> {
   }
 
   amended
-}
-
-// Returns the number of each node's strongly connected component. A circle stays inside one
-// component, and a chain never returns to a component that it has left.
-pub fn components_of(chains: [Chain], node_count: Size) -> List<u32> {
-  var edges = List<(Int, Int)>()
-  for chain in chains {
-    for i in 1..chain.size { edges.push((chain[i - 1], chain[i])) }
-  }
-
-  links = graph.Graph.from_edges(node_count, edges) else panic("the lists have over 2^30 items")
-  links.strongly_connected_components().labels
 }
 
 // Nothing holds the nodes that no earlier chain has, so they follow a neighbor to wherever it had

@@ -1,5 +1,7 @@
 // The terms that the algorithms share. They work on numbers, and never see the caller's items.
 
+import graph
+import ./rules { puts_before }
 import ./ways { are_chains }
 
 // Stands for one distinct key. Nodes are numbered from 0. One that's in several chains is *shared*,
@@ -102,6 +104,14 @@ pub fn ranks_in(order: [Int]) -> List<Int> {
   ranks
 }
 
+// Returns where the chain has the two nodes, if it has them in that order.
+pub fn positions_of(chain: [Node], before: Node, after: Node) -> (Size, Size)? {
+  claim (result is not none) == puts_before(chain, before, after)
+
+  (start, end) = (try chain.find(before), try chain.find(after))
+  if start < end { (start, end) } else { none }
+}
+
 // Returns the chain's positions, sorted by where the order has their nodes.
 pub fn positions_by_rank(chain: [Node], ranks: [Int]) -> List<Size> {
   claim every position in result { position < chain.size }
@@ -112,4 +122,16 @@ pub fn positions_by_rank(chain: [Node], ranks: [Int]) -> List<Size> {
   var positions: List<Size> = List.filled_by(chain.size, position => position)
   positions.sort_by_int(position => ranks[chain[position]])
   positions
+}
+
+// Returns the number of each node's strongly connected component. A circle stays inside one
+// component, and a chain never returns to a component that it has left.
+pub fn components_of(chains: [Chain], node_count: Size) -> List<u32> {
+  var edges = List<(Int, Int)>()
+  for chain in chains {
+    for i in 1..chain.size { edges.push((chain[i - 1], chain[i])) }
+  }
+
+  links = graph.Graph.from_edges(node_count, edges) else panic("the lists have over 2^30 items")
+  links.strongly_connected_components().labels
 }

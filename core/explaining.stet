@@ -1,7 +1,6 @@
 // Finds the accepted precedences that an overruled one would have closed a circle with.
 
-import ./chains { Chain, Node, Span, Step, places_by_node, positions_by_rank }
-import ./rules { puts_before }
+import ./chains { Chain, Node, Span, Step, places_by_node, positions_by_rank, positions_of }
 
 // A chain's nodes, read as the order has them, up to where the chain disagrees. Each pair of them
 // is an accepted precedence. The order only departs from a chain where earlier chains force it to,
@@ -38,14 +37,6 @@ pub fn way_back(overruled: Step, chains: [Chain], ranks: [Int]) -> List<Span> {
   }
 
   spans.reversed()
-}
-
-// Returns where the chain has the two nodes, if it has them in that order.
-pub fn positions_of(chain: [Node], before: Node, after: Node) -> (Size, Size)? {
-  claim (result is not none) == puts_before(chain, before, after)
-
-  (start, end) = (try chain.find(before), try chain.find(after))
-  if start < end { (start, end) } else { none }
 }
 
 fn stretches_of(chain: Size, nodes: [Node], ranks: [Int]) -> List<Stretch> {
