@@ -138,7 +138,7 @@ A list *outranks* another if it's more trusted, or equally trusted and earlier. 
 - `voters` gives exactly the most trusted of the lists that state the precedence, lowest first.
 - Take its displaced keys out of a list, and the order respects what's left. No fewer would do.
 
-**Where the proofs stop.** They don't show that a call ends, or that it never panics. They cover Int items and keys with any key function, and the types that the demo and the benchmark use. Other types run the same code and the same checks, and your release doesn't have to prove any of it again. core/rules.stet defines the words that the claims use.
+**Where the proofs stop.** They don't show that a call ends, or that it never panics. They cover Int items and keys with any key function, and the types that the demo and the benchmark use. Other types run the same code and the same checks, and your release doesn't have to prove any of it again. core/specs/rules.stet defines the words that the claims use.
 
 **Only tested,** against plain models of the rules:
 - No check refuses an answer. This is tried on generated lists, on every three lists of three keys (four, for a ruling), and on forty sheets of up to 15,000 columns. test/forty_sheets.stet also judges such rulings for itself: by trust, every pair in sheets of up to 200 columns and a sample in full ones, and by vote, every pair in sheets of up to 500.

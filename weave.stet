@@ -6,22 +6,22 @@ pub module
 
 part core/merging
 
-import ./core/amending
-import ./core/arranging
 import ./core/chains { Chain, Node, Step, components_of, positions_of, ranks_in }
-import ./core/checks
-import ./core/deferring
-import ./core/displacing
-import ./core/explaining
-import ./core/fairness
-import ./core/grounds { Grounds }
+import ./core/checks/key_checks
+import ./core/checks/trust_checks
+import ./core/checks/vote_checks { Grounds }
 import ./core/numbering { Numbering }
-import ./core/overruling { BrokenSteps }
-import ./core/polling { Poll }
+import ./core/ordering/arranging
+import ./core/ordering/deferring
 import ./core/ranking { rank_by_trust, winners_come_first }
-import ./core/rules { Outcome }
-import ./core/translating { translates }
-import ./core/voting
+import ./core/reports/displacing
+import ./core/reports/losses { BrokenSteps }
+import ./core/specs/rules { Outcome }
+import ./core/specs/translating { translates }
+import ./core/trust/explaining
+import ./core/trust/trusting
+import ./core/vote/polling { Poll }
+import ./core/vote/voting
 
 // Says that a list has one key somewhere before another. `list` is its index in the call.
 pub data Precedence<K: Owned> { list: Size, before: K, after: K }
@@ -88,7 +88,7 @@ pub fn merge<T: Copy, K: Key + Copy + Owned>(
       after: numbering.keys[step.after],
     })
 
-    if not checks.is_circle(circle, input.key_lists) { panic("the circle is real") }
+    if not key_checks.is_circle(circle, input.key_lists) { panic("the circle is real") }
     prove every any_order: [K] { not rules.respects_all(any_order, given) } by {
       rules.circle_rules_out(any_order, circle, given)
     }
@@ -97,7 +97,10 @@ pub fn merge<T: Copy, K: Key + Copy + Owned>(
   }
 
   order = input.finish(arranged, key, back)
-  if not checks.respects_all(order.keys, input.key_lists) { panic("the order respects every list") }
+  if not key_checks.respects_all(order.keys, input.key_lists) {
+    panic("the order respects every list")
+  }
+
   order.items
 }
 
@@ -169,8 +172,8 @@ pub fn merge_by_trust<T: Copy, K: Key + Copy + Owned>(
   input = Input.of_sources(sources, key)
   anchors = input.anchors()
   components = components_of(anchors, input.node_count())
-  ruling = input.into_ruling(amending.amend(anchors, components), key, back)
-  if not fairness.is_fair(ruling.numbering.chains, ruling.ranks, components) {
+  ruling = input.into_ruling(trusting.amend(anchors, components), key, back)
+  if not trust_checks.is_fair(ruling.numbering.chains, ruling.ranks, components) {
     panic("a precedence is overruled only when it would close a circle")
   }
 
@@ -295,7 +298,7 @@ pub fn Ruling.explain(self, overruled: Precedence<K>) -> Contradiction<K>? {
     grounds.way_back(lost, @ranks)
   } else {
     spans = explaining.way_back(lost, @numbering.chains, @ranks)
-    fairness.checked_way(@numbering.chains, @ranks, lost, spans)
+    trust_checks.checked_way(@numbering.chains, @ranks, lost, spans)
   }
 
   way = found else panic("the reason is real")

@@ -1,8 +1,8 @@
 // The terms that the algorithms share. They work on numbers, and never see the caller's items.
 
 import graph
-import ./rules { puts_before }
-import ./ways { are_chains }
+import ./specs/rules { puts_before }
+import ./specs/ways { are_chains }
 
 // Stands for one distinct key. Nodes are numbered from 0. One that's in several chains is *shared*,
 // and one that's in only one is a *stray*.

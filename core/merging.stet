@@ -102,7 +102,7 @@ fn Input.finish<T: Copy, K: Key + Copy + Owned>(
     }
   }
 
-  if not checks.has_each_key_once(keys, @key_lists) { panic("the order has each key once") }
+  if not key_checks.has_each_key_once(keys, @key_lists) { panic("the order has each key once") }
   Order { nodes, items, keys }
 }
 

@@ -1,7 +1,7 @@
 // Turns lists of keys into chains of nodes.
 
 import ./chains { Chain, Node, Place }
-import ./rules { puts_before }
+import ./specs/rules { puts_before }
 
 pub type Numbering<K: Key + Copy + Owned> {
   pub readonly chains: List<Chain>,

@@ -1,6 +1,6 @@
 // Puts the lists in the order in which they win.
 
-import ./rules { outranks }
+import ./specs/rules { outranks }
 
 // Returns the lists' numbers, with the most trusted first.
 pub fn rank_by_trust(trusts: [Int]) -> List<Size> {

@@ -3,7 +3,7 @@
 // A node *holds* a named one that comes directly before it in a chain. The named one is *free* once
 // all that hold it have been placed.
 
-import ./chains { Chain, Node }
+import ../chains { Chain, Node }
 
 // A node's index among the named ones.
 pub type Turn = Int

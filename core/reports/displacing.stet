@@ -2,8 +2,8 @@
 //
 // The rest are a *rise*: some of the chain's nodes, in its order, whose ranks go up.
 
-import ./chains { Node }
-import ./ways { is_chain, is_forward }
+import ../chains { Node }
+import ../specs/ways { is_chain, is_forward }
 
 pub spec fn leaves_rise(chain: [Node], ranks: [Int], taken: [Node]) -> Bool {
   every j in 0..chain.size {

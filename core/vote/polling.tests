@@ -1,4 +1,4 @@
-import ../tests/model { Small }
+import ../../tests/model { Small }
 
 test "trust counts for more than votes, and votes for more than an early voter" {
   rising = [

@@ -1,7 +1,7 @@
 // The rule on overruling in a vote, in terms of nodes. Nothing here ever runs.
 
-import ./chains { Node, Step }
-import ./polling { Poll, Strength }
+import ../chains { Node, Step }
+import ../vote/polling { Poll, Strength }
 import ./ways { is_broken, is_forward, is_ranked }
 
 // Says that the step names its first voter, and is at least this strong.

@@ -10,7 +10,7 @@
 //   goes directly before that one, wherever that is.
 // - The others are *staying*. They keep their order, and take the places that are left.
 
-import ./chains { Chain, Node, find_shared, positions_by_rank, ranks_in }
+import ../chains { Chain, Node, find_shared, positions_by_rank, ranks_in }
 import ./holding { Holds, Turn }
 
 type Deferral {

@@ -1,7 +1,7 @@
 // The claim says that no unfair order passes. Here, every fair one does too.
 
-import ../tests/model
-import ./chains { ranks_in }
+import ../../tests/model
+import ../chains { ranks_in }
 
 fn passes(order: [Int], chains: [Chain]) -> Bool {
   is_fair(chains, ranks_in(order), List.filled(order.size, u32(0)))

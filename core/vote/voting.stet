@@ -3,7 +3,7 @@
 //
 // That's quadratic, and seldom needed. Only the pairs within a tangle have to be ranked.
 
-import ./chains { Chain, Node, without_repeats }
+import ../chains { Chain, Node, without_repeats }
 import ./closure { Closure }
 import ./polling { Poll, Strength }
 import ./tangling { Tangle, Tangles, find_tangles }

@@ -1,8 +1,9 @@
-// The rule on overruling, in terms of nodes. Nothing here ever runs.
+// The rule on overruling by trust, in terms of nodes, and the words that the vote's rule shares
+// with it. Nothing here ever runs.
 //
 // The most trusted chain comes first, and `ranks` has each node's position in the order.
 
-import ./chains { Chain, Node, Step }
+import ../chains { Chain, Node, Step }
 import ./rules { puts_before }
 
 pub spec fn is_stated(chains: [Chain], step: Step) -> Bool {

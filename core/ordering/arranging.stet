@@ -4,7 +4,7 @@
 // anchor and the next. A run could go in many places, but it only touches a neighbor in one of two
 // *seats*: directly after the first anchor, or directly before the second.
 
-import ./chains { Chain, Node, find_shared }
+import ../chains { Chain, Node, find_shared }
 import ./seating { Seat }
 import ./shuffling { Shuffle }
 import ./sorting { Circle }

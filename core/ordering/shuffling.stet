@@ -2,7 +2,7 @@
 //
 // The item's *split* is how many of those used to be before it, and a *gap* is how many would be.
 
-import ./chains { Node, ranks_in }
+import ../chains { Node, ranks_in }
 
 // `sources` has each item's old index, and `targets` is its inverse.
 pub type Shuffle { sources: List<Int>, targets: List<Int> }

@@ -1,5 +1,5 @@
-import ../tests/model
-import ./chains { ranks_in }
+import ../../tests/model
+import ../chains { ranks_in }
 
 // It offers every pair as decisive, even those that are backward or that nobody states.
 fn passes(order: [Int], chains: [Chain], trusts: [Int]) -> Bool {

@@ -1,8 +1,8 @@
-// Checks an answer before the caller gets it, in linear time. These work on the caller's keys, and
-// share no code with the algorithms that found the answer.
+// Checks a merge's order or circle before the caller gets it, in linear time. These work on the
+// caller's keys, and share no code with the algorithms that found the answer.
 
-import ../weave { Precedence }
-import ./rules
+import ../../weave { Precedence }
+import ../specs/rules
 
 pub fn has_each_key_once<K: Key + Copy + Owned>(order: [K], lists: [List<K>]) -> Bool {
   claim result == rules.has_each_key_once(order, lists)

@@ -1,12 +1,12 @@
-// Checks that an order overrules a precedence only when it would close a circle. It goes by the
-// chains as the caller gave them, and trusts nothing that `amend` worked out.
+// Checks that a ruling by trust overrules a precedence only when it would close a circle. It goes
+// by the chains as the caller gave them, and relies on nothing that `amend` worked out.
 //
 // Trying every pair would be quadratic. So it reads each chain's nodes as the order has them, and
 // only tries those that are side by side. If accepted precedences lead from each to the next, they
 // lead from any of them to any later one.
 
-import ./chains { Chain, Node, Span, Step, find_shared, positions_by_rank }
-import ./ways { is_fair_to, is_forward, is_ranked, is_way, leads }
+import ../chains { Chain, Node, Span, Step, find_shared, positions_by_rank }
+import ../specs/ways { is_fair_to, is_forward, is_ranked, is_way, leads }
 
 // The most trusted chain comes first. `components` only narrows the searches, so if it's wrong, a
 // fair order may be refused, but an unfair one still can't pass.

@@ -5,7 +5,7 @@
 // own followers whenever one is ready, and nothing is placed ahead of its turn unless it follows
 // the last node, or the node whose turn it is has to wait for it.
 
-import ./chains { Chain, Node, Place, Step, places_by_node }
+import ../chains { Chain, Node, Place, Step, places_by_node }
 
 // Each step's `after` is the next step's `before`, and the last leads back to the first.
 pub data Circle { steps: List<Step> }

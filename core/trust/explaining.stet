@@ -1,6 +1,6 @@
-// Finds the accepted precedences that an overruled one would have closed a circle with.
+// Finds the accepted precedences that a loss by trust would have closed a circle with.
 
-import ./chains { Chain, Node, Span, Step, places_by_node, positions_by_rank, positions_of }
+import ../chains { Chain, Node, Span, Step, places_by_node, positions_by_rank, positions_of }
 
 // A chain's nodes, read as the order has them, up to where the chain disagrees. Each pair of them
 // is an accepted precedence. The order only departs from a chain where earlier chains force it to,

@@ -1,12 +1,13 @@
-// The accepted precedences that a vote's losses would have closed circles with.
+// Checks that a vote overrules a precedence only for a circle that's at least as strong, and finds
+// that circle for `explain`. Its *grounds* are the accepted precedences that make up such circles.
 
 import graph { Graph }
-import ./chains { Chain, Node, Step, positions_by_rank, ranks_in, without_repeats }
-import ./outvoting { is_outvoted, is_strong, is_strong_way, leads }
-import ./overruling { BrokenSteps }
-import ./polling { Poll, Strength }
-import ./rules
-import ./ways { is_broken, is_forward, is_ranked }
+import ../chains { Chain, Node, Step, positions_by_rank, ranks_in, without_repeats }
+import ../reports/losses { BrokenSteps }
+import ../specs/rules
+import ../specs/strong_ways { is_outvoted, is_strong, is_strong_way, leads }
+import ../specs/ways { is_broken, is_forward, is_ranked }
+import ../vote/polling { Poll, Strength }
 
 type Link { after: Node, strength: Strength }
 
@@ -75,14 +76,14 @@ pub fn Grounds.is_fair(self, chains: [Chain], ranks: [Int]) -> Bool {
 fn Grounds.are_shared_losses_fair(self, chains: [Chain], ranks: [Int]) -> Bool {
   spec is_sound = @poll.is_sound() and @poll.chains == chains and is_ranked(chains, ranks)
 
-  claim if result and is_sound { outvoting.are_shared_losses_fair(@poll, ranks) }
+  claim if result and is_sound { strong_ways.are_shared_losses_fair(@poll, ranks) }
 
   shared = chains.map(chain => @shared_in(chain))
   layouts = without_repeats(shared)
   if not @are_layouts_fair(layouts, ranks) { return false }
 
   // A precedence's first voter can't repeat an earlier layout, so its losses have been checked.
-  prove if is_sound { outvoting.are_shared_losses_fair(@poll, ranks) } by {
+  prove if is_sound { strong_ways.are_shared_losses_fair(@poll, ranks) } by {
     prove is_ranked(layouts, ranks)
     prove every step: Step {
       if is_broken(chains, ranks, step)
@@ -135,12 +136,12 @@ fn Grounds.are_layouts_fair(self, layouts: [Chain], ranks: [Int]) -> Bool {
   }
 
   order = ranks_in(ranks).filter(node => @poll.is_shared(node))
-  var losses = BrokenSteps(layouts, ranks), arrivals: List<Arrival?> = List.filled(ranks.size, none)
-  while losses.next() is some(lost) {
+  var broken = BrokenSteps(layouts, ranks), arrivals: List<Arrival?> = List.filled(ranks.size, none)
+  while broken.next() is some(lost) {
     invariant if is_sound {
       every step: Step {
         if is_broken(layouts, ranks, step) and @poll.is_first(step) {
-          losses.is_pending(step) or is_outvoted(@poll, ranks, step.before, step.after)
+          broken.is_pending(step) or is_outvoted(@poll, ranks, step.before, step.after)
         }
       }
     }
@@ -148,7 +149,7 @@ fn Grounds.are_layouts_fair(self, layouts: [Chain], ranks: [Int]) -> Bool {
     if @poll.first_voter(lost.before, lost.after) != lost.chain { continue }
     least = @poll.stated_strength(lost.before, lost.after)
     if @accepted_step(lost.after, lost.before, least, ranks) is some(opposite) {
-      proof outvoting.step_leads(@poll, ranks, least, opposite)
+      proof strong_ways.step_leads(@poll, ranks, least, opposite)
       continue
     }
 
@@ -162,7 +163,9 @@ fn Grounds.are_layouts_fair(self, layouts: [Chain], ranks: [Int]) -> Bool {
 
     prove if is_sound { is_outvoted(@poll, ranks, lost.before, lost.after) } by {
       if arrivals[lost.before] is some(known) {
-        outvoting.stronger_way_serves(@poll, ranks, known.strength, least, lost.after, lost.before)
+        strong_ways.stronger_way_serves(
+          @poll, ranks, known.strength, least, lost.after, lost.before,
+        )
       }
     }
   }
@@ -194,9 +197,9 @@ fn Grounds.sweep(self, start: Node, window: [Node], ranks: [Int], edit arrivals:
       if ranks[node] >= ranks[link.after] { continue }
       prove if @poll.is_sound() { leads(@poll, ranks, weakest, start, link.after) } by {
         spec step = Step { chain: link.strength.first_voter, before: node, after: link.after }
-        outvoting.step_leads(@poll, ranks, weakest, step)
+        strong_ways.step_leads(@poll, ranks, weakest, step)
         if node != start and arrival is some(via) {
-          outvoting.ways_join(@poll, ranks, weakest, start, node, link.after)
+          strong_ways.ways_join(@poll, ranks, weakest, start, node, link.after)
         }
       }
 
@@ -210,7 +213,7 @@ fn Grounds.do_all_strays_fit(self, chains: [Chain], ranks: [Int]) -> Bool {
   spec is_sound = @poll.is_sound()
     and @poll.chains == chains
     and is_ranked(chains, ranks)
-    and outvoting.are_shared_losses_fair(@poll, ranks)
+    and strong_ways.are_shared_losses_fair(@poll, ranks)
 
   claim if result and is_sound {
     every step: Step {
@@ -231,7 +234,7 @@ fn Grounds.do_all_strays_fit(self, chains: [Chain], ranks: [Int]) -> Bool {
     if not @do_strays_fit(nodes, positions, ranks) { return false }
     proof {
       if is_sound {
-        outvoting.all_losses_are_fair(@poll, ranks, chain, positions)
+        strong_ways.all_losses_are_fair(@poll, ranks, chain, positions)
       }
     }
   }
@@ -246,7 +249,7 @@ fn Grounds.do_all_strays_fit(self, chains: [Chain], ranks: [Int]) -> Bool {
 // `Deferral.stays_fair` looks much the same, but it chooses the order that this checks, so the two
 // have to stay apart.
 fn Grounds.do_strays_fit(self, chain: [Node], positions: [Int], ranks: [Int]) -> Bool {
-  claim if result { outvoting.goes_forward(@poll, ranks, chain, positions) }
+  claim if result { strong_ways.goes_forward(@poll, ranks, chain, positions) }
 
   for i in 1..positions.size {
     (before, after) = (chain[positions[i - 1]], chain[positions[i]])

@@ -1,4 +1,4 @@
-import ../tests/model
+import ../../tests/model
 
 test "the chains are amended as plain ranked pairs would amend them" {
   for seed in 0..400 {

@@ -3,7 +3,7 @@
 // It keeps one order that respects them all. A chain that agrees with that order is accepted
 // without a search, and for any other, only the window of the order that it spans is looked at.
 
-import ./chains { Node, ranks_in }
+import ../chains { Node, ranks_in }
 
 pub type Accepted {
   successors: List<List<Node>>,

@@ -4,7 +4,7 @@
 // others always are, unless they form circles among themselves. The nodes of such circles make up
 // *tangles*.
 
-import ./chains { Chain, Node, components_of }
+import ../chains { Chain, Node, components_of }
 import ./polling { Poll }
 
 pub data Tangles {

@@ -1,14 +1,14 @@
 // Carries what's known about nodes and chains over to the caller's keys and lists. Nothing here
 // ever runs.
 
-import ../weave { Precedence }
-import ./chains { Node, Step }
-import ./displacing { leaves_longest_rise, leaves_rise }
-import ./numbering { Numbering, spells }
-import ./outvoting { is_outvoted, is_strong, is_strong_way }
-import ./polling { Poll, Strength }
-import ./ranking { is_ranking }
+import ../../weave { Precedence }
+import ../chains { Node, Step }
+import ../numbering { Numbering, spells }
+import ../ranking { is_ranking }
+import ../reports/displacing { leaves_longest_rise, leaves_rise }
+import ../vote/polling { Poll, Strength }
 import ./rules { Outcome, puts_before }
+import ./strong_ways { is_outvoted, is_strong, is_strong_way }
 import ./ways
 
 // Says that the chains are the outcome's lists, with the most trusted first, and that `ranks` is

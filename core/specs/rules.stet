@@ -1,6 +1,6 @@
 // The promises that the claims make, in terms of the caller's keys. Nothing here ever runs.
 
-import ../weave { Displaced, Precedence }
+import ../../weave { Displaced, Precedence }
 
 // Only a key's first place in a list counts.
 pub spec fn puts_before<K: Equal + Exact>(list: [K], before: K, after: K) -> Bool {

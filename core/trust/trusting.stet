@@ -1,13 +1,13 @@
-// Settles contradictions by rearranging each chain to agree with those before it.
+// Settles contradictions by trust: each chain is rearranged to agree with those before it.
 //
 // Once each precedence of a chain has been accepted or overruled, all its nodes have a fixed order.
 // So there's no need to try every pair. It's enough to find an order in which any two nodes that
 // are side by side are either as the chain has them, or are forced by earlier chains. Then if it
 // reverses a pair, the nodes between the two spell out the circle that the pair would close.
 
+import ../chains { Chain, Node }
+import ../ordering/shuffling { Shuffle }
 import ./accepted { Accepted }
-import ./chains { Chain, Node }
-import ./shuffling { Shuffle }
 
 // The chains have only their anchors, and the most trusted comes first. Some order respects all the
 // chains that this returns.

@@ -1,7 +1,7 @@
 // Finds the precedences that an order breaks.
 
-import ./chains { Chain, Node, Step }
-import ./ways { is_broken, is_ranked }
+import ../chains { Chain, Node, Step }
+import ../specs/ways { is_broken, is_ranked }
 
 // Yields each pair of a chain's nodes that the order has the other way around. It runs an insertion
 // sort on each chain, one swap at a time, so it spends no time on the pairs that were kept.

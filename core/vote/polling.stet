@@ -1,8 +1,8 @@
 // Counts the votes for one node before another.
 
-import ./chains { Chain, Node, Place, Step, are_places, places_by_node }
-import ./rules { puts_before }
-import ./ways { are_chains, is_stated }
+import ../chains { Chain, Node, Place, Step, are_places, places_by_node }
+import ../specs/rules { puts_before }
+import ../specs/ways { are_chains, is_stated }
 
 // Describes a precedence's voters. They're equally trusted, so the lower chain is the earlier list.
 pub data Strength { trust: Int, votes: Int, first_voter: Size }
