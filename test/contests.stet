@@ -1,9 +1,9 @@
-// Times merges in which many single-list items compete for the places beside their neighbors.
+// Times merges in which many strays compete for the places beside their neighbors.
 
 import random
 import weave
 
-// Each list is a shared key, an item of its own, and another shared key.
+// Each list is a shared key, a stray, and another shared key.
 fn lists_between(pairs: [(Int, Int)]) -> List<List<Int>> {
   var lists = List<List<Int>>()
   for i, pair in pairs {

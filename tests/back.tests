@@ -34,7 +34,7 @@ test "a name is a key, and not an item" {
   expect_order(lines, ["Notes"], "ID Notes price")
 }
 
-test "a named key that's in only one list leaves its neighbor" {
+test "a named stray leaves its neighbor" {
   expect_order(["id notes", "id price", "id price qty"], ["notes"], "id price qty notes")
   expect_order(["memo notes", "id price"], ["notes"], "memo id price notes")
 }
@@ -82,7 +82,7 @@ test "a precedence that's overruled holds no key back, but names don't overrule 
   }
 }
 
-test "an unnamed item that's in only one list goes along if it has no other neighbor" {
+test "an unnamed stray goes along if it has no other neighbor" {
   expect_order(["memo notes", "notes", "id price"], ["notes"], "id price memo notes")
   lines = ["id x notes", "id y notes", "id price", "id price"]
   expect_order(lines, [], "id x y notes price")
@@ -110,7 +110,7 @@ test "naming a key that can't move doesn't send an item along that has another n
   expect_order(lines, ["price", "total", "notes"], "id memo price tax total notes")
 }
 
-test "an item that's in only one list may change sides in a contradiction, and reports follow" {
+test "a stray may change sides in a contradiction, and reports follow" {
   for ruling in rulings(sheets(["a b c z", "z x a b c"]), []) {
     expect ruling.order.join(" ") == "x a b c z"
   }

@@ -184,7 +184,7 @@ test "lists that mostly agree, with a few names" {
   }
 }
 
-// Returns short lists that agree on a few shared keys, and whose own keys compete for places.
+// Returns short lists that agree on a few shared keys, and whose strays compete for places.
 fn lists_with_a_stray_each(edit rng: random.Rng) -> List<List<Int>> {
   var lists = List.filled(3 + rng.below(3), List<Int>())
   for i, edit list in lists {
@@ -195,7 +195,7 @@ fn lists_with_a_stray_each(edit rng: random.Rng) -> List<List<Int>> {
   lists
 }
 
-test "lists whose own keys compete for places, with a few names" {
+test "lists whose strays compete for places, with a few names" {
   for seed in 0..3000 {
     var rng = random.new(u64(seed))
     lists = lists_with_a_stray_each(edit rng)

@@ -63,10 +63,10 @@ test "a column whose neighbors changed places doesn't go along with total" {
 const total = 100
 
 // Returns the common keys, with rows of up to three others in their gaps, and total anywhere.
-fn layout(common_count: Int, first_own: Int, edit rng: random.Rng) -> List<Int> {
+fn layout(common_count: Int, first_other: Int, edit rng: random.Rng) -> List<Int> {
   var keys = List<Int>()
   for common in 0..=common_count {
-    for _ in 0..rng.below(6) - 2 { keys.push(first_own + keys.size) }
+    for _ in 0..rng.below(6) - 2 { keys.push(first_other + keys.size) }
     if common < common_count { keys.push(common) }
   }
 
@@ -74,7 +74,7 @@ fn layout(common_count: Int, first_own: Int, edit rng: random.Rng) -> List<Int> 
   keys
 }
 
-// Returns a few sheets of each layout, in any order. Some have a column of their own, and sometimes
+// Returns a few sheets of each layout, in any order. Some have a stray, and sometimes
 // a less trusted sheet has any of the columns in any order.
 fn sheets_of(layouts: [List<Int>], edit rng: random.Rng) -> List<Source<Int>> {
   var sources = List<Source<Int>>()

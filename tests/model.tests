@@ -147,7 +147,7 @@ pub fn is_beside_neighbor(order: [Int], list: [Int], key: Int) -> Bool {
   })
 }
 
-// Counts the keys that are in only one list, and are next to a neighbor from it.
+// Counts the strays that are next to a neighbor from their list.
 pub fn count_beside_neighbors(order: [Int], lists: [List<Int>]) -> Int {
   order.count(key => {
     homes = lists.filter(list => list.has(key))
@@ -210,8 +210,8 @@ pub fn sent_back(order: [Int], back: [Int]) -> List<Int> {
   order.filter(key => not back.has(key)) + distinct(back).filter(key => order.has(key))
 }
 
-// Returns the unnamed single-list keys that the order has beside a neighbor, without counting a
-// neighbor that's named and in only one list.
+// Returns the unnamed strays that the order has beside a neighbor, without counting a neighbor
+// that's a named stray.
 pub fn tied_keys(order: [Int], lists: [List<Int>], back: [Int]) -> List<Int> {
   lists.flat_map(list => list.filter(key => {
     near = list.filter(other => is_shared(other, lists) or not back.has(other))

@@ -12,7 +12,7 @@ test "an unrelated list doesn't come between neighbors" {
   expect merged(["ab", "xy", "cb", "ab", "xy", "cb"]) == "acbxy"
 }
 
-test "an item from one list follows its neighbor there" {
+test "a stray follows its neighbor" {
   expect merged(["abcd", "axd"]) == "axbcd"
   expect merged(["abcd", "abcd", "bx"]) == "abxcd"
   expect merged(["axyzd", "abcd", "abcd"]) == "axyzbcd"
@@ -53,10 +53,10 @@ fn best_count_in_any_order(start: [Int], lists: [List<Int>]) -> Int {
   best else model.count_beside_neighbors(start, lists)
 }
 
-// Each of the keys 0 to 2 is in a list or not, and a list has one or two keys of its own.
+// Each of the keys 0 to 2 is in a list or not, and a list has one or two strays.
 type Shape { has_shared: [Bool; 3], gap: u8, has_pair: Bool }
 
-test "no order has more one-list items beside a neighbor" (shapes: [Shape; 4]) {
+test "no order has more strays beside a neighbor" (shapes: [Shape; 4]) {
   var lists: List<List<Int>> = [[0], [1], [2]]
   for i, shape in shapes {
     var list = List<Int>()

@@ -30,7 +30,7 @@ pub fn Grounds.new(
 ) -> Grounds {
   claim identical(result.poll, old poll)
 
-  // A circle through a node that's in only one chain goes along that chain, as it was rearranged.
+  // A circle through a stray goes along its chain, as it was rearranged.
   var pairs = Set.of(decisive)
   for chain in chains {
     rearranged = chain.sorted_by(node => ranks[node])

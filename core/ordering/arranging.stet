@@ -1,8 +1,8 @@
-// Orders the nodes so that one that's in a single chain stays beside its neighbors there.
+// Orders the nodes so that a stray stays beside its neighbors in its chain.
 //
-// The nodes that chains share are *anchors*, and are sorted first. The rest form *runs* between one
-// anchor and the next. A run could go in many places, but it only touches a neighbor in one of two
-// *seats*: directly after the first anchor, or directly before the second.
+// The shared nodes are *anchors*, and are sorted first. The strays form *rows* between one anchor
+// and the next. A row could go in many places, but it only touches a neighbor in one of
+// two *seats*: directly after the first anchor, or directly before the second.
 
 import ../chains { Chain, Node, find_shared }
 import ./seating { Seat }
@@ -10,7 +10,7 @@ import ./shuffling { Shuffle }
 import ./sorting { Circle }
 
 // It has at least one seat, and prefers the first.
-type Run { nodes: [Node], seats: List<Seat> }
+type Row { strays: [Node], seats: List<Seat> }
 
 fn seat_before(anchor: Node) -> Seat { 2 * anchor }
 fn seat_after(anchor: Node) -> Seat { 2 * anchor + 1 }
@@ -31,37 +31,37 @@ pub fn arrange(chains: [Chain], amended: [Chain], node_count: Size) -> List<Node
   var is_anchor = List.filled(node_count, false)
   for anchor in anchors { is_anchor[anchor] = true }
 
-  // A run that was parted from both of its neighbors has no use for a seat, and stands behind one.
-  var runs = List<Run>(), parted = Map<Seat, List<Node>>()
+  // A row that was parted from both of its neighbors has no use for a seat, and stands behind one.
+  var rows = List<Row>(), parted = Map<Seat, List<Node>>()
   for i, chain in chains {
     original = chain.filter(node => is_anchor[node])
     shuffle = Shuffle(original, amended[i])
-    for split, nodes in chain.split_where(node => is_anchor[node]) {
-      if nodes.is_empty() { continue }
+    for split, strays in chain.split_where(node => is_anchor[node]) {
+      if strays.is_empty() { continue }
       seats = shuffle.spots_for(split).map(spot => match spot.neighbor {
         :previous => seat_after(original[split - 1])
         :next => seat_before(original[split])
       })
 
       if seats.is_empty() {
-        parted.get_or_insert(seat_in(shuffle.any_gap_for(split), amended[i]), []).extend(nodes)
+        parted.get_or_insert(seat_in(shuffle.any_gap_for(split), amended[i]), []).extend(strays)
       } else {
-        runs.push(Run { nodes, seats })
+        rows.push(Row { strays, seats })
       }
     }
   }
 
-  // A lone node has no neighbor unless it gets a seat, but those in a row have each other.
-  runs.sort_by(run => run.nodes.size > 1)
-  queues = seating.assign(runs.map(run => run.seats), 2 * node_count)
+  // A lone stray has no neighbor unless it gets a seat, but those in a row have each other.
+  rows.sort_by(row => row.strays.size > 1)
+  queues = seating.assign(rows.map(row => row.seats), 2 * node_count)
 
   var order = List<Node>()
   for anchor in anchors {
-    if parted.get(seat_before(anchor)) is some(nodes) { order.extend(nodes) }
-    for run in reverse queues[seat_before(anchor)] { order.extend(runs[run].nodes) }
+    if parted.get(seat_before(anchor)) is some(strays) { order.extend(strays) }
+    for row in reverse queues[seat_before(anchor)] { order.extend(rows[row].strays) }
     order.push(anchor)
-    for run in queues[seat_after(anchor)] { order.extend(runs[run].nodes) }
-    if parted.get(seat_after(anchor)) is some(nodes) { order.extend(nodes) }
+    for row in queues[seat_after(anchor)] { order.extend(rows[row].strays) }
+    if parted.get(seat_after(anchor)) is some(strays) { order.extend(strays) }
   }
 
   order

@@ -122,7 +122,7 @@ pub proof fn all_losses_are_fair(poll: Poll, ranks: [Int], chain: Size, position
       is_outvoted(poll, ranks, step.before, step.after)
     }
   } by {
-    polling.own_nodes_are_weakest(poll, step)
+    polling.strays_are_weakest(poll, step)
     if poll.chains[chain].find(step.before) is some(start)
         and poll.chains[chain].find(step.after) is some(end)
         and positions.find(start) is some(j)
@@ -166,7 +166,7 @@ proof fn kept_step_leads(poll: Poll, ranks: [Int], step: Step) {
 
   claim leads(poll, ranks, lone, step.before, step.after)
 
-  polling.own_nodes_are_weakest(poll, step)
+  polling.strays_are_weakest(poll, step)
   prove every own: Strength {
     if poll.has_strength(step.before, step.after, own) {
       leads(poll, ranks, lone, step.before, step.after)

@@ -61,8 +61,8 @@ pub spec fn Poll.lone_strength(self, chain: Size) -> Strength {
   Strength { trust: @trusts.get(chain) else 0, votes: 1, first_voter: chain }
 }
 
-// None of a chain's precedences is weaker than those of a node that's only in that chain.
-pub proof fn own_nodes_are_weakest(poll: Poll, step: Step) {
+// None of a chain's precedences is weaker than those of its strays.
+pub proof fn strays_are_weakest(poll: Poll, step: Step) {
   spec lone = poll.lone_strength(step.chain)
 
   require poll.is_sound(), is_stated(poll.chains, step), poll.chains.size <= 1 << 48
