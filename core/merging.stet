@@ -94,7 +94,6 @@ fn Input.finish<T: Copy, K: Key + Copy + Owned>(
   } by {
     spec origin = @numbering.origins[nodes[rank]]
     spec winner = @ranking[origin.chain]
-    prove key(item) == @numbering.keys[nodes[rank]]
     prove every rival in 0..@key_lists.size {
       if rules.outranks(@trusts, rival, winner) { not @key_lists[rival].has(key(item)) }
     } by {

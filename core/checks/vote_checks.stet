@@ -222,14 +222,6 @@ fn Grounds.do_all_strays_fit(self, chains: [Chain], ranks: [Int]) -> Bool {
   }
 
   for chain, nodes in chains {
-    invariant if is_sound {
-      every step: Step {
-        if step.chain < chain and is_broken(chains, ranks, step) {
-          is_outvoted(@poll, ranks, step.before, step.after)
-        }
-      }
-    }
-
     positions = positions_by_rank(nodes, ranks)
     if not @do_strays_fit(nodes, positions, ranks) { return false }
     proof {

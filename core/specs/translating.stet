@@ -277,7 +277,6 @@ proof fn voters_translate<K: Key + Copy + Owned>(
       == rules.is_voter(outcome.lists, outcome.trusts, list, before, after)
   }
 
-  prove every i, chain in own { lists[i] == ranking[chain] }
   prove lists.strictly_sorted((a, b) => a < b)
   rules.voters_are_unique(outcome.lists, outcome.trusts, lists, before, after)
 }
