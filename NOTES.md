@@ -19,7 +19,8 @@ README.md explains the terms that these rules use.
 ## Other rules that a user would notice
 ### The order
 - A ruling's order may not be the one that overrules the fewest precedences, or displaces the fewest keys.
-- Items that always come as a pair aren't parted, and a list that shares no key is kept in one piece, except that named keys may leave either.
+- A list that shares no key is kept in one piece, except that its named keys may leave it.
+- With no keys named, items that always come as a pair aren't parted in a vote, or if the lists agree.
 - A shared key's followers are counted as if the strays weren't there, and after a contradiction, as if each list were rearranged to match the order.
 - Adding less trusted lists doesn't make a better one lose for the first time.
 - Of equally strong precedences, a vote first tries those between neighbors, from the start of their first voter, and then the rest, from its end. A key's neighbor there is the nearest earlier key whose precedence with it is no weaker.
